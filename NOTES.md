@@ -1,0 +1,14 @@
+# Notes
+
+## Open questions
+- **Does "departs most" include groups that do better than the rest?** The spec's analyst is after failures, and it scores by "excess rate". So a search looks for higher rates, unless it's asked for lower ones or for either.
+- **How do size and excess rate combine?** They're multiplied, which gives the number of hits beyond what the overall rate would predict. That favors a large group with a modest excess over a tiny one with an extreme rate.
+- **Can an outcome be a number?** The spec speaks of rates, so an outcome is yes or no.
+
+## What must always hold
+1. Every count that I'm shown, overlaps included, is what I get by filtering my records by that description.
+2. No group is smaller than my minimum.
+3. A longer description is listed only if it scores better than each shorter one made from its conditions.
+4. Skipping branches never costs me a group: I get the list that trying every description would give, best first.
+5. A listed group really does differ from the rest, in the direction that I asked about.
+6. The order of my records doesn't change the answer.

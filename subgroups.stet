@@ -1,0 +1,3 @@
+// Finds the kinds of records whose outcome differs most from the rest.
+
+pub module
