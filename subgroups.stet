@@ -1,3 +1,54 @@
 // Finds the kinds of records whose outcome differs most from the rest.
 
 pub module
+
+import ./column { Categories }
+import ./condition
+import ./dataset { Dataset }
+import ./selection { Selection }
+
+pub type Condition = condition.Condition
+pub type Test = condition.Test
+pub type Problem = dataset.Problem
+
+// Some records, their outcomes and the features to test. It borrows the records.
+pub type Study<Record> { records: [Record], dataset: Dataset }
+
+// A record for which is_hit returns true is called a hit.
+pub fn Study.new(records: [Record], is_hit: fn(Record) -> Bool) -> Study<Record> {
+  hits = Selection.of(records.size, record => is_hit(records[record]))
+  Study { records, dataset: Dataset.new(hits) }
+}
+
+// Adds a feature that's compared with thresholds, such as an amount.
+pub fn Study.add_number(edit self, name: Str, number_of: fn(Record) -> F64?) fails Problem {
+  numbers = @records.map(record => number_of(record))
+
+  // A NaN would meet no condition at all, so a broken calculation would hide its records.
+  if numbers.find_where(value => value is some(number) and number.is_nan()) is some(record) {
+    fail Problem.not_a_number(name, record)
+  }
+
+  @dataset.add(name, :numbers(numbers))
+}
+
+// Adds a feature whose values are names, such as a region.
+pub fn Study.add_category(edit self, name: Str, category_of: fn(Record) -> Text?) fails Problem {
+  @dataset.add(name, :categories(Categories.of(@records, category_of)))
+}
+
+// Adds a feature that's true or false.
+pub fn Study.add_flag(edit self, name: Str, flag_of: fn(Record) -> Bool?) fails Problem {
+  @dataset.add(name, :flags(@records.map(record => flag_of(record))))
+}
+
+// Returns the positions of the records that meet all the conditions, in ascending order.
+pub fn Study.matching(self, conditions: [Condition]) -> List<Size> fails Problem {
+  kept = @dataset.filter(conditions)
+  var positions = List<Size>()
+  for record in 0..kept.total {
+    if kept.has(record) { positions.push(record) }
+  }
+
+  positions
+}

@@ -1,0 +1,81 @@
+// One feature's values for all the records.
+
+import ./condition { Test, Value, accepts }
+import ./selection { Selection }
+
+pub type Column = numbers(List<F64?>) | categories(Categories) | flags(List<Bool?>)
+
+// Each name is stored once, and a record holds the position of its name.
+pub type Categories { pub readonly names: List<Text>, pub readonly codes: List<u32?> }
+  claim every code in @codes { code is none or (code is some(at) and at < @names.size) }
+
+pub fn Categories.of<Record>(records: [Record], name_of: fn(Record) -> Text?) -> Categories {
+  var code_of = Map<Text, u32>(), codes = List<u32?>()
+  for record in records {
+    invariant every _, code in code_of { code < code_of.size }
+    invariant every code in codes { code is none or (code is some(at) and at < code_of.size) }
+
+    codes.push(name_of(record).map(name => code_of.get_or_insert(name, u32(code_of.size))))
+  }
+
+  Categories { names: code_of.keys(), codes }
+}
+
+pub spec fn Column.value(self, record: Int) -> Value {
+  match self {
+    :numbers(numbers) => if numbers.get(record) is some(some(number)) {
+      :number(number)
+    } else {
+      :missing
+    }
+    :flags(flags) => if flags.get(record) is some(some(is_set)) { :flag(is_set) } else { :missing }
+    :categories(categories) => {
+      if categories.codes.get(record) is some(some(code))
+          and categories.names.get(code) is some(name) {
+        :category(name)
+      } else {
+        :missing
+      }
+    }
+  }
+}
+
+pub fn Column.size(self) -> Size {
+  match self {
+    :numbers(numbers) => numbers.size
+    :categories(categories) => categories.codes.size
+    :flags(flags) => flags.size
+  }
+}
+
+// Returns the records that pass a test, or none if the test is for another kind of feature.
+pub fn Column.select(self, test: Test) -> Selection? {
+  claim if result is some(selection) {
+    selection.total == @size()
+      and every record in 0..@size() { selection.picks(record) == accepts(test, @value(record)) }
+  }
+
+  match self {
+    :numbers(numbers) => match test {
+      :at_least(cut) =>
+        Selection.of(numbers.size, record => numbers[record] is some(number) and number >= cut)
+      :below(cut) =>
+        Selection.of(numbers.size, record => numbers[record] is some(number) and number < cut)
+      :is_missing => Selection.of(numbers.size, record => numbers[record] is none)
+      :equals(_) | :flag_is(_) => none
+    }
+    :categories(Categories { names, codes }) => match test {
+      :equals(wanted) => {
+        is_wanted = names.map(name => name == wanted)
+        Selection.of(codes.size, record => codes[record] is some(code) and is_wanted[code])
+      }
+      :is_missing => Selection.of(codes.size, record => codes[record] is none)
+      :at_least(_) | :below(_) | :flag_is(_) => none
+    }
+    :flags(flags) => match test {
+      :flag_is(wanted) => Selection.of(flags.size, record => flags[record] == wanted)
+      :is_missing => Selection.of(flags.size, record => flags[record] is none)
+      :at_least(_) | :below(_) | :equals(_) => none
+    }
+  }
+}

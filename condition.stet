@@ -1,0 +1,34 @@
+// The simple conditions that descriptions are made of.
+
+import json
+
+// What a record has for one feature.
+pub type Value = number(F64) | category(Str) | flag(Bool) | missing
+
+pub type Test = at_least(F64) | below(F64) | equals(Text) | flag_is(Bool) | is_missing
+
+// A record with no value for the feature passes only :is_missing.
+pub spec fn accepts(test: Test, value: Value) -> Bool {
+  match test {
+    :at_least(cut) => value is :number(number) and number >= cut
+    :below(cut) => value is :number(number) and number < cut
+    :equals(wanted) => value is :category(name) and name == wanted
+    :flag_is(wanted) => value is :flag(is_set) and is_set == wanted
+    :is_missing => value is :missing
+  }
+}
+
+pub data Condition { feature: Text, test: Test }
+
+// A cut is printed in full, so that filtering by the printed number finds the same records.
+pub Condition is Shown {
+  fn text(self) -> Text {
+    match @test {
+      :at_least(cut) => "{@feature} >= {cut}"
+      :below(cut) => "{@feature} < {cut}"
+      :equals(name) => "{@feature} = {json.encode(name)}"
+      :flag_is(is_set) => if is_set { @feature } else { "not {@feature}" }
+      :is_missing => "{@feature} is missing"
+    }
+  }
+}

@@ -1,0 +1,76 @@
+// The records' outcomes and features, and what it means to filter them by a description.
+
+import ./column { Column }
+import ./condition { Condition, accepts }
+import ./selection { Selection }
+
+pub type Problem =
+  | duplicate_feature(Text)
+  | not_a_number(feature: Text, record: Size)
+  | unknown_feature(Text)
+  | wrong_kind_of_test(Condition)
+
+pub Problem is Shown {
+  fn text(self) -> Text {
+    match self {
+      :duplicate_feature(name) => "there's already a feature named {name}"
+      :not_a_number(name, record) =>
+        "{name} is NaN in record {record}; give none for a missing value"
+      :unknown_feature(name) => "there's no feature named {name}"
+      :wrong_kind_of_test(condition) => "{condition} is a test for another kind of feature"
+    }
+  }
+}
+
+// `hits` picks the records that have the outcome.
+pub type Dataset { pub readonly hits: Selection, pub readonly columns: Map<Text, Column> }
+  claim every _, column in @columns { column.size() == @hits.total }
+
+pub fn Dataset.new(take hits: Selection) -> Dataset { Dataset { hits, columns: Map() } }
+
+pub fn Dataset.add(edit self, name: Str, take column: Column) {
+  require column.size() == @hits.total
+  claim fails == (old @columns).has(name)
+  claim if fails { identical(self, old self) }
+
+  if @columns.has(name) { fail Problem.duplicate_feature(name) }
+  @columns[name] = column
+}
+
+pub spec fn Dataset.meets(self, record: Int, condition: Condition) -> Bool {
+  @columns.get(condition.feature) is some(column) and accepts(condition.test, column.value(record))
+}
+
+pub spec fn Dataset.fits(self, record: Int, description: [Condition]) -> Bool {
+  every condition in description { @meets(record, condition) }
+}
+
+pub fn Dataset.select(self, condition: Condition) -> Selection {
+  claim if succeeds {
+    result.total == @hits.total
+      and every record in 0..@hits.total { result.picks(record) == @meets(record, condition) }
+  }
+
+  column = @columns.get(condition.feature) else fail Problem.unknown_feature(condition.feature)
+  column.select(condition.test) else fail Problem.wrong_kind_of_test(condition)
+}
+
+// Returns the records that meet all the conditions.
+pub fn Dataset.filter(self, description: [Condition]) -> Selection {
+  claim if succeeds {
+    result.total == @hits.total
+      and every record in 0..@hits.total { result.picks(record) == @fits(record, description) }
+  }
+
+  var kept = Selection.of(@hits.total, _ => true)
+  for at, condition in description {
+    invariant kept.total == @hits.total
+    invariant every record in 0..@hits.total {
+      kept.picks(record) == @fits(record, description[..at])
+    }
+
+    kept = kept.intersection(@select(condition))
+  }
+
+  kept
+}
