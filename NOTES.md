@@ -12,3 +12,8 @@
 4. Skipping branches never costs me a group: I get the list that trying every description would give, best first.
 5. A listed group really does differ from the rest, in the direction that I asked about.
 6. The order of my records doesn't change the answer.
+
+## Other rules
+- A number with no more distinct values than bands is cut at every value but the lowest. Otherwise each edge goes to the nearest place where the value changes, so many equal values can leave fewer bands.
+- Infinities are ordinary numbers, and -0 is 0.
+- Names of features and categories are compared exactly. An empty name is a category, and isn't missing.

@@ -3,7 +3,10 @@
 import ./condition { Test, Value, accepts }
 import ./selection { Selection }
 
-pub type Column = numbers(List<F64?>) | categories(Categories) | flags(List<Bool?>)
+pub type Column =
+  | numbers(values: List<F64?>, cuts: List<F64>)
+  | categories(Categories)
+  | flags(List<Bool?>)
 
 // Each name is stored once, and a record holds the position of its name.
 pub type Categories { pub readonly names: List<Text>, pub readonly codes: List<u32?> }
@@ -23,7 +26,7 @@ pub fn Categories.of<Record>(records: [Record], name_of: fn(Record) -> Text?) ->
 
 pub spec fn Column.value(self, record: Int) -> Value {
   match self {
-    :numbers(numbers) => if numbers.get(record) is some(some(number)) {
+    :numbers(numbers, _) => if numbers.get(record) is some(some(number)) {
       :number(number)
     } else {
       :missing
@@ -42,9 +45,29 @@ pub spec fn Column.value(self, record: Int) -> Value {
 
 pub fn Column.size(self) -> Size {
   match self {
-    :numbers(numbers) => numbers.size
+    :numbers(numbers, _) => numbers.size
     :categories(categories) => categories.codes.size
     :flags(flags) => flags.size
+  }
+}
+
+// Returns the tests that are worth trying, in an order that doesn't depend on the records' order.
+pub fn Column.tests(self) -> List<Test> {
+  var tests: List<Test> = match self {
+    :numbers(_, cuts) => cuts.map(cut => Test.at_least(cut)) + cuts.map(cut => Test.below(cut))
+    :categories(categories) => categories.names.sorted().map(name => Test.equals(name))
+    :flags(_) => [:flag_is(true), :flag_is(false)]
+  }
+
+  if @has_missing() { tests.push(:is_missing) }
+  tests
+}
+
+fn Column.has_missing(self) -> Bool {
+  match self {
+    :numbers(numbers, _) => numbers.has(none)
+    :categories(categories) => categories.codes.has(none)
+    :flags(flags) => flags.has(none)
   }
 }
 
@@ -56,7 +79,7 @@ pub fn Column.select(self, test: Test) -> Selection? {
   }
 
   match self {
-    :numbers(numbers) => match test {
+    :numbers(numbers, _) => match test {
       :at_least(cut) =>
         Selection.of(numbers.size, record => numbers[record] is some(number) and number >= cut)
       :below(cut) =>

@@ -7,6 +7,7 @@ import ./selection { Selection }
 pub type Problem =
   | duplicate_feature(Text)
   | not_a_number(feature: Text, record: Size)
+  | cut_is_not_a_number(Text)
   | unknown_feature(Text)
   | wrong_kind_of_test(Condition)
 
@@ -16,6 +17,7 @@ pub Problem is Shown {
       :duplicate_feature(name) => "there's already a feature named {name}"
       :not_a_number(name, record) =>
         "{name} is NaN in record {record}; give none for a missing value"
+      :cut_is_not_a_number(name) => "a cut for {name} is NaN"
       :unknown_feature(name) => "there's no feature named {name}"
       :wrong_kind_of_test(condition) => "{condition} is a test for another kind of feature"
     }
@@ -35,6 +37,15 @@ pub fn Dataset.add(edit self, name: Str, take column: Column) {
 
   if @columns.has(name) { fail Problem.duplicate_feature(name) }
   @columns[name] = column
+}
+
+pub fn Dataset.conditions(self) -> List<Condition> {
+  var conditions = List<Condition>()
+  for feature, column in @columns {
+    conditions.append(column.tests().map(test => Condition { feature, test }))
+  }
+
+  conditions
 }
 
 pub spec fn Dataset.meets(self, record: Int, condition: Condition) -> Bool {

@@ -6,9 +6,13 @@ import ./column { Categories }
 import ./condition
 import ./dataset { Dataset }
 import ./selection { Selection }
+import ./thresholds
+
+pub type BandCount = thresholds.BandCount
 
 pub type Condition = condition.Condition
 pub type Test = condition.Test
+pub type Cuts = thresholds.Cuts
 pub type Problem = dataset.Problem
 
 // Some records, their outcomes and the features to test. It borrows the records.
@@ -21,7 +25,8 @@ pub fn Study.new(records: [Record], is_hit: fn(Record) -> Bool) -> Study<Record>
 }
 
 // Adds a feature that's compared with thresholds, such as an amount.
-pub fn Study.add_number(edit self, name: Str, number_of: fn(Record) -> F64?) fails Problem {
+pub fn Study.add_number(edit self, name: Str, number_of: fn(Record) -> F64?, cuts: Cuts = :bands(8))
+    fails Problem {
   numbers = @records.map(record => number_of(record))
 
   // A NaN would meet no condition at all, so a broken calculation would hide its records.
@@ -29,7 +34,11 @@ pub fn Study.add_number(edit self, name: Str, number_of: fn(Record) -> F64?) fai
     fail Problem.not_a_number(name, record)
   }
 
-  @dataset.add(name, :numbers(numbers))
+  if cuts is :at(given) and given.any(number => number.is_nan()) {
+    fail Problem.cut_is_not_a_number(name)
+  }
+
+  @dataset.add(name, :numbers(numbers, thresholds.choose(cuts, numbers)))
 }
 
 // Adds a feature whose values are names, such as a region.
@@ -41,6 +50,9 @@ pub fn Study.add_category(edit self, name: Str, category_of: fn(Record) -> Text?
 pub fn Study.add_flag(edit self, name: Str, flag_of: fn(Record) -> Bool?) fails Problem {
   @dataset.add(name, :flags(@records.map(record => flag_of(record))))
 }
+
+// Returns the conditions that a search combines.
+pub fn Study.conditions(self) -> List<Condition> { @dataset.conditions() }
 
 // Returns the positions of the records that meet all the conditions, in ascending order.
 pub fn Study.matching(self, conditions: [Condition]) -> List<Size> fails Problem {

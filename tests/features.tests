@@ -54,3 +54,28 @@ test "a feature that's refused changes nothing" {
     _
   )
 }
+
+test "each kind of feature offers its conditions" {
+  expect study_of_orders().conditions().map(condition => condition.text()) == [
+    "amount >= 10",
+    "amount >= 20",
+    "amount < 10",
+    "amount < 20",
+    "amount is missing",
+    `region = ""`,
+    `region = "north"`,
+    "region is missing",
+    "gift",
+    "not gift",
+    "gift is missing",
+  ]
+}
+
+test "a caller can choose the cuts" {
+  var study = Study.new(orders, order => order.has_failed)
+  expect study.add_number("amount", _ => 1.0, cuts: :at([0.0 / 0.0])) fails :cut_is_not_a_number(
+    "amount"
+  )
+  study.add_number("amount", _ => 1.0, cuts: :at([7.5]))
+  expect study.conditions().map(condition => condition.text()) == ["amount >= 7.5", "amount < 7.5"]
+}

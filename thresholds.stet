@@ -1,0 +1,45 @@
+// Chooses the thresholds that a number is compared with.
+
+import sorted/numbers
+
+pub type BandCount = Int where it >= 2
+
+pub type Cuts =
+  | bands(BandCount)  // At most this many bands, with about as many records in each.
+  | at(List<F64>)     // Exactly these thresholds, in any order.
+
+// Returns distinct thresholds in ascending order. Nothing that it's given may be NaN.
+pub fn choose(cuts: Cuts, values: [F64?]) -> List<F64> {
+  var chosen = match cuts {
+    :bands(count) => band_edges(ascending(values.filter_map(value => value)), count)
+    :at(given) => ascending(given)
+  }
+
+  chosen.dedup()
+  chosen
+}
+
+fn ascending(values: [F64]) -> List<F64> {
+  // Adding 0 turns -0 into 0, so that the order of the records can't decide which is printed.
+  var sorted = values.map(value => value + 0.0)
+  numbers.sort_floats(edit sorted)
+  sorted
+}
+
+// A band can only start where the value changes. Each edge moves to the nearest such place, so a
+// feature that's nearly always 0 still gets a cut that sets the other records apart.
+fn band_edges(sorted: [F64], count: BandCount) -> List<F64> {
+  var starts = List<Int>()
+  for at in 1..sorted.size {
+    if sorted[at - 1] < sorted[at] { starts.push(at) }
+  }
+
+  if starts.size < count { return starts.map(start => sorted[start]) }
+  List.filled_by(count - 1, edge => sorted[nearest(starts, (edge + 1) * sorted.size / count)])
+}
+
+fn nearest(ascending_starts: [Int], ideal: Int) -> Int {
+  next = ascending_starts.partition_point(start => start < ideal)
+  neighbors = ascending_starts[max(next - 1, 0)..].first_items(2)
+  neighbors.min_by(start => (start - ideal).abs()) else panic("the values aren't all the same")
+}

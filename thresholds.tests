@@ -1,0 +1,33 @@
+fn edges(count: BandCount, values: [F64]) -> List<F64> {
+  choose(:bands(count), values.map(value => some(value)))
+}
+
+fn counting(from: Int, to: Int) -> List<F64> { List.filled_by(to - from, at => F64(from + at)) }
+
+expect edges(4, counting(0, 100).reversed()) == [25.0, 50.0, 75.0]
+expect edges(4, []).is_empty() and edges(4, [7.0, 7.0]).is_empty()
+expect edges(Int.max_value(), [3.0, 1.0, 2.0]) == [2.0, 3.0]
+expect edges(2, [F64.infinity(), -F64.infinity()]) == [F64.infinity()]
+expect choose(:bands(2), [none, none, none, 1.0, 2.0, 3.0, 4.0]) == [3.0]
+expect choose(:at([5.0, 1.0, 5.0]), []) == [1.0, 5.0]
+
+test "a feature with few values is cut at each, however rare" {
+  expect edges(4, List.filled(97, 0.0) + [1.0, 2.0, 3.0]) == [1.0, 2.0, 3.0]
+}
+
+test "a feature that's nearly always 0 is cut on both sides of 0" {
+  expect edges(4, counting(-5, 0) + List.filled(990, 0.0) + counting(1, 6)) == [0.0, 1.0]
+}
+
+test "the two zeros are one value" {
+  expect edges(4, [-1.0, -0.0, 0.0]).map(cut => cut.bits()) == [0]
+}
+
+test "every band has records, and there aren't too many bands" (values: List<i8>, extra: u8) {
+  count = 2 + Int(extra) % 8
+  cuts = edges(count, values.map(value => F64(value)))
+  expect cuts.size < count and cuts.is_sorted() and cuts.is_empty() == (Set.of(values).size < 2)
+  for cut in cuts {
+    expect values.any(value => F64(value) == cut) and values.any(value => F64(value) < cut)
+  }
+}
