@@ -1,0 +1,42 @@
+// Each record is a word. It has a flag for each of its letters, and is a hit if it has a "!".
+fn dataset_of(words: Str) -> Dataset {
+  records = words.words().list()
+  var dataset = Dataset.new(Selection.of(records.size, at => records[at].contains("!")))
+  for letter in ["a", "b", "c"] {
+    dataset.add(letter, :flags(records.map(word => some(word.contains(letter)))))
+  }
+
+  dataset
+}
+
+fn flags(letters: Str) -> List<Condition> {
+  letters.char_list().map(letter => Condition { feature: "{letter}", test: :flag_is(true) })
+}
+
+test "a report has each group's counts and overlaps" {
+  dataset = dataset_of("ab! ab! a! a b b - -")
+  expect build(dataset, [flags("a"), flags("b")], 2, :higher) == Report {
+    size: 8,
+    hits: 3,
+    groups: [
+      Group { conditions: flags("a"), size: 4, hits: 3, excess: 1.5, shared: [4, 2] },
+      Group { conditions: flags("b"), size: 4, hits: 2, excess: 0.5, shared: [2, 4] },
+    ],
+  }
+}
+
+test "a tie with a shorter description isn't enough" {
+  expect is_worth_its_length(dataset_of("ab! a b"), flags("ab"), :higher)
+  expect not is_worth_its_length(dataset_of("ab! a -"), flags(each("ab", "ba")), :higher)
+}
+
+test "a description has to beat those that are shorter by more than one condition" {
+  dataset = dataset_of("abc! a! a! a! a! ab ac bc - - - - -")
+  expect not is_worth_its_length(dataset, flags("abc"), :higher)
+}
+
+test "a group has to differ from the rest in the given direction" {
+  expect not is_worth_its_length(dataset_of("a! a ! -"), flags("a"), each(Direction.all))
+  expect not is_worth_its_length(dataset_of("a !"), flags("a"), :higher)
+  expect is_worth_its_length(dataset_of("a !"), flags("a"), each(Direction.lower, Direction.either))
+}
