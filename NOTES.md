@@ -17,3 +17,5 @@
 - A number with no more distinct values than bands is cut at every value but the lowest. Otherwise each edge goes to the nearest place where the value changes, so many equal values can leave fewer bands.
 - Infinities are ordinary numbers, and -0 is 0.
 - Names of features and categories are compared exactly. An empty name is a category, and isn't missing.
+- Among equal scores, the shorter description comes first, and then the one whose conditions come first in `conditions()`: features in the order they were added, cuts ascending, and categories by their bytes. A description's own conditions are in that order too.
+- Two descriptions that happen to cover the same records can both be listed. Their overlap shows it.

@@ -51,6 +51,16 @@ pub fn Column.size(self) -> Size {
   }
 }
 
+// Returns a column that has just these records' values.
+pub fn Column.gather(self, records: [Size]) -> Column {
+  match self {
+    :numbers(numbers, cuts) => :numbers(records.map(record => numbers[record]), cuts)
+    :categories(Categories { names, codes }) =>
+      :categories(Categories { names, codes: records.map(record => codes[record]) })
+    :flags(flags) => :flags(records.map(record => flags[record]))
+  }
+}
+
 // Returns the tests that are worth trying, in an order that doesn't depend on the records' order.
 pub fn Column.tests(self) -> List<Test> {
   var tests: List<Test> = match self {

@@ -19,8 +19,15 @@ pub data Group {
   shared: List<Size>,
 }
 
-// The size and the hits are those of all the records.
-pub data Report { size: Size, hits: Size, groups: List<Group> }
+pub data Report {
+  // These two are the counts of all the records.
+  size: Size,
+  hits: Size,
+  // The best group is first.
+  groups: List<Group>,
+  // How many descriptions the search had to score.
+  scored: Size,
+}
 
 // Panics if a description breaks a rule, since only a bug in the search could propose one.
 pub fn build(
@@ -28,6 +35,7 @@ pub fn build(
   descriptions: [List<Condition>],
   min_size: Size,
   direction: Direction,
+  scored: Size,
 ) -> Report {
   claim result.groups.size == descriptions.size
   claim every at, group in result.groups { identical(group.conditions, descriptions[at]) }
@@ -54,7 +62,7 @@ pub fn build(
     groups.push(group)
   }
 
-  Report { size: dataset.hits.total, hits: dataset.hits.count(), groups }
+  Report { size: dataset.hits.total, hits: dataset.hits.count(), groups, scored }
 }
 
 fn filter(dataset: Dataset, description: [Condition]) -> Selection {

@@ -15,9 +15,10 @@ fn flags(letters: Str) -> List<Condition> {
 
 test "a report has each group's counts and overlaps" {
   dataset = dataset_of("ab! ab! a! a b b - -")
-  expect build(dataset, [flags("a"), flags("b")], 2, :higher) == Report {
+  expect build(dataset, [flags("a"), flags("b")], 2, :higher, 7) == Report {
     size: 8,
     hits: 3,
+    scored: 7,
     groups: [
       Group { conditions: flags("a"), size: 4, hits: 3, excess: 1.5, shared: [4, 2] },
       Group { conditions: flags("b"), size: 4, hits: 2, excess: 0.5, shared: [2, 4] },

@@ -5,6 +5,9 @@ pub module
 import ./column { Categories }
 import ./condition
 import ./dataset { Dataset }
+import ./report
+import ./score
+import ./search
 import ./selection { Selection }
 import ./thresholds
 
@@ -13,6 +16,9 @@ pub type BandCount = thresholds.BandCount
 pub type Condition = condition.Condition
 pub type Test = condition.Test
 pub type Cuts = thresholds.Cuts
+pub type Direction = score.Direction
+pub type Group = report.Group
+pub type Report = report.Report
 pub type Problem = dataset.Problem
 
 // Some records, their outcomes and the features to test. It borrows the records.
@@ -49,6 +55,23 @@ pub fn Study.add_category(edit self, name: Str, category_of: fn(Record) -> Text?
 // Adds a feature that's true or false.
 pub fn Study.add_flag(edit self, name: Str, flag_of: fn(Record) -> Bool?) fails Problem {
   @dataset.add(name, :flags(@records.map(record => flag_of(record))))
+}
+
+// Returns the `top` best groups that have at least min_size records, and whose descriptions have
+// at most max_conditions conditions. The time can grow exponentially with max_conditions.
+pub fn Study.search(
+  self,
+  min_size: Size,
+  top: Size = 10,
+  max_conditions: Size = 3,
+  direction: Direction = :higher,
+) -> Report {
+  claim report.has_true_counts(result, @dataset)
+  claim every group in result.groups { group.size >= min_size }
+  claim every group in result.groups { report.beats_shorter(@dataset, group.conditions, direction) }
+
+  found = search.run(@dataset, search.Options { min_size, top, max_conditions, direction })
+  report.build(@dataset, found.descriptions, min_size, direction, found.scored)
 }
 
 // Returns the conditions that a search combines.
