@@ -5,7 +5,7 @@ import subgroups { Condition, Direction, Group, Report, Study }
 
 type Few = Int where 0 <= it <= 3
 
-data Case { x: Few?, kind: Few?, a: Bool?, b: Bool, c: Bool, is_hit: Bool }
+data Case { x: Few?, kind: u8?, a: Bool?, b: Bool, c: Bool, is_hit: Bool }
 
 data Query { min_size: Int, top: Int, max_conditions: Int, direction: Direction }
 
@@ -24,7 +24,7 @@ fn meets(case: Case, condition: Condition) -> Bool {
     ("x", :at_least(cut)) => case.x is some(x) and F64(x) >= cut
     ("x", :below(cut)) => case.x is some(x) and F64(x) < cut
     ("x", :is_missing) => case.x is none
-    ("kind", :equals(name)) => case.kind is some(kind) and name.to_int() == kind
+    ("kind", :equals(name)) => case.kind is some(kind) and name.to_int() == Int(kind)
     ("kind", :is_missing) => case.kind is none
     ("a", :flag_is(wanted)) => case.a == wanted
     ("a", :is_missing) => case.a is none
@@ -112,7 +112,7 @@ fn random_cases(edit rng: random.Rng, count: Int) -> List<Case> {
     is_inside = [b, x >= 1, a, c].first_items(depth).all(holds => holds)
     Case {
       x: if rng.chance(0.05) { none } else { x },
-      kind: if rng.chance(0.01) { none } else { Few(min(rng.below(4), rng.below(4))) },
+      kind: if rng.chance(0.01) { none } else { u8(min(rng.below(4), rng.below(4))) },
       a: if rng.chance(0.01) { none } else { a },
       b,
       c,
@@ -153,6 +153,23 @@ test "a search agrees with the model where features act together" {
   }
 
   expect lengths == Set.of([1, 2, 3, 4])
+}
+
+test "a search agrees with the model where some categories are rare" {
+  set_time_limit(120s)
+  query = Query { min_size: 2, top: 30, max_conditions: 3, direction: each(Direction.all) }
+  var listed = List<Group>()
+  for seed in 0..4 {
+    var rng = random.new(seed)
+    var cases = List.filled_by(1200, at => {
+      Case { x: 0, kind: 0, a: true, b: rng.chance(0.5), c: rng.chance(0.5), is_hit: at % 2 == 0 }
+    })
+
+    for at in 0..60 { cases[at].kind = u8(1 + rng.below(15)) }
+    listed.append(expect_model_agrees(cases, query).groups)
+  }
+
+  expect listed.any(group => group.size == 2 and group.conditions.size > 1)
 }
 
 test "the order of the cases doesn't matter" (seed: u32, direction: Direction) {
