@@ -34,8 +34,26 @@ fn band_edges(sorted: [F64], count: BandCount) -> List<F64> {
     if sorted[at - 1] < sorted[at] { starts.push(at) }
   }
 
-  if starts.size < count { return starts.map(start => sorted[start]) }
-  List.filled_by(count - 1, edge => sorted[nearest(starts, (edge + 1) * sorted.size / count)])
+  if starts.size >= count {
+    starts = List.filled_by(count - 1, edge => nearest(starts, (edge + 1) * sorted.size / count))
+  }
+
+  starts.map(start => short_cut_between(sorted[start - 1], sorted[start]))
+}
+
+// Drops as many decimal places from `high` as it can while staying above `low`. That splits the
+// records just as `high` would, and is easier to read.
+fn short_cut_between(low: F64, high: F64) -> F64 {
+  claim if low < high { low < result <= high }
+
+  // A float has no more digits than this to drop.
+  for places in 0..16 {
+    scale = F64(10.pow(places))
+    cut = (high * scale).floor() / scale
+    if low < cut <= high { return cut }
+  }
+
+  high
 }
 
 fn nearest(ascending_starts: [Int], ideal: Int) -> Int {

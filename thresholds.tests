@@ -11,6 +11,12 @@ expect edges(2, [F64.infinity(), -F64.infinity()]) == [F64.infinity()]
 expect choose(:bands(2), [none, none, none, 1.0, 2.0, 3.0, 4.0]) == [3.0]
 expect choose(:at([5.0, 1.0, 5.0]), []) == [1.0, 5.0]
 
+test "a cut has no needless decimal places" {
+  expect edges(4, [-0.75, -0.5, 0.1 + 0.2, 12.34]) == [-0.5, 0.0, 12.0]
+  expect edges(4, [0.625_51, 0.625_597_028_5]) == [0.625_59]
+  expect edges(4, [0.28, 0.29, 1e300]) == [0.29, 1e300]
+}
+
 test "a feature with few values is cut at each, however rare" {
   expect edges(4, List.filled(97, 0.0) + [1.0, 2.0, 3.0]) == [1.0, 2.0, 3.0]
 }
