@@ -1,7 +1,7 @@
 // Turns descriptions into what the user is told. It takes nothing else from the search: it counts
 // the records again, and checks each rule, so that its claims hold whatever the search does.
 
-part proofs/report
+part report_text, proofs/report
 
 import ./condition { Condition }
 import ./dataset { Dataset }

@@ -41,3 +41,26 @@ test "a group has to differ from the rest in the given direction" {
   expect not is_worth_its_length(dataset_of("a !"), flags("a"), :higher)
   expect is_worth_its_length(dataset_of("a !"), flags("a"), each(Direction.lower, Direction.either))
 }
+
+test "a report prints as a table" {
+  report = build(
+    dataset_of("ab! ab! a! a b b c! - - -"),
+    [flags("a"), flags("c"), flags("b")],
+    1,
+    :higher,
+    0,
+  )
+  expect report.groups[0].rate() == 0.75
+  expect report.text() == """
+    10 records, 4 hits (40.0%)
+    #  description  size  hits    rate  excess  overlap
+    1  a               4     3   75.0%     1.4  -
+    2  c               1     1  100.0%     0.6  -
+    3  b               4     2   50.0%     0.4  2 in #1
+    """
+}
+
+expect build(dataset_of(""), [], 1, :higher, 0).text() == "There are no records."
+
+expect build(dataset_of("!"), [], 1, :higher, 0).text()
+  == "1 record, 1 hit (100.0%)\nNo group stands out."

@@ -11,9 +11,7 @@ fn study_of_bits(records: [Int], flag_count: Int, is_hit: fn(Int) -> Bool) -> St
   study
 }
 
-fn descriptions(report: Report) -> List<Text> {
-  report.groups.map(group => group.conditions.map(condition => condition.text()).join(" and "))
-}
+fn descriptions(report: Report) -> List<Text> { report.groups.map(group => group.description()) }
 
 const every_byte: List<Int> = List.filled_by(256, record => record)
 
