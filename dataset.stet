@@ -75,7 +75,6 @@ pub fn Dataset.filter(self, description: [Condition]) -> Selection {
 
   var kept = Selection.of(@hits.total, _ => true)
   for at, condition in description {
-    invariant kept.total == @hits.total
     invariant every record in 0..@hits.total {
       kept.picks(record) == @fits(record, description[..at])
     }

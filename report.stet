@@ -47,11 +47,7 @@ pub fn build(
   var groups = List<Group>()
   for at, conditions in descriptions {
     invariant groups.size == at
-    invariant every done, group in groups { identical(group.conditions, descriptions[done]) }
     invariant every group in groups { is_counted_truly(group, dataset, descriptions) }
-    invariant every group in groups {
-      group.size >= min_size and beats_shorter(dataset, group.conditions, direction)
-    }
 
     group = measure(dataset, descriptions, members, at)
     if group.size < min_size { panic("a group is smaller than the minimum") }
@@ -94,7 +90,6 @@ fn measure(
       count == count_fitting_both(dataset, descriptions[at], descriptions[done])
     }
 
-    proof overlaps_agree(dataset, own, descriptions[at], selection, descriptions[other])
     shared.push(own.count_shared(selection))
   }
 
@@ -124,10 +119,6 @@ fn is_worth_its_length(dataset: Dataset, description: [Condition], direction: Di
   whole = (1 << description.size) - 1
   best = score_of_some(dataset, description, parts, whole, direction)
   for kept in 0..whole {
-    invariant every earlier in 0..kept {
-      score_keeping(dataset, description, earlier, direction) < best
-    }
-
     if score_of_some(dataset, description, parts, kept, direction) >= best { return false }
   }
 

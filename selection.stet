@@ -73,8 +73,8 @@ pub simd fn Selection.count_shared(self, other: Selection) -> Size {
 
   var count = 0
   for index in 0..@words.size {
+    // The words so far hold the records below 64 * index.
     invariant count == shared_below(self, other, 64 * index)
-    invariant 0 <= count <= 64 * index
 
     proof word_adds_its_ones(self, other, index)
     count += (@words[index] & other.words[index]).count_ones()

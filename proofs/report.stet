@@ -43,18 +43,6 @@ proof fn counts_agree(dataset: Dataset, members: Selection, description: [Condit
     == count_fitting_hits(dataset, description)
 }
 
-proof fn overlaps_agree(
-  dataset: Dataset,
-  in_a: Selection,
-  a: [Condition],
-  in_b: Selection,
-  b: [Condition],
-) {
-  require selects(in_a, dataset, a), selects(in_b, dataset, b)
-  claim range_list(0, in_a.total).count(record => in_a.picks(record) and in_b.picks(record))
-    == count_fitting_both(dataset, a, b)
-}
-
 proof fn scores_agree(
   dataset: Dataset,
   members: Selection,

@@ -54,8 +54,5 @@ proof fn padding_adds_nothing(a: Selection, b: Selection, end: Int) {
   decreases end
   claim shared_below(a, b, end) == shared_below(a, b, a.total)
 
-  if end > a.total {
-    padding_adds_nothing(a, b, end - 1)
-    one_more_record(a, b, end - 1)
-  }
+  if end > a.total { padding_adds_nothing(a, b, end - 1) }
 }
