@@ -79,3 +79,10 @@ test "a caller can choose the cuts" {
   study.add_number("amount", _ => 1.0, cuts: :at([7.5]))
   expect study.conditions().map(condition => condition.text()) == ["amount >= 7.5", "amount < 7.5"]
 }
+
+test "records may borrow their text" {
+  lines = "north ok\nsouth failed\nsouth failed".lines()
+  var study = Study.new(lines, line => line.ends_with("failed"))
+  study.add_category("region", line => line.words().first())
+  expect study.search(min_size: 1).groups.map(group => group.description()) == [`region = "south"`]
+}
