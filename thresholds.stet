@@ -49,7 +49,10 @@ fn short_cut_between(low: F64, high: F64) -> F64 {
   // A float has no more digits than this to drop.
   for places in 0..16 {
     scale = F64(10.pow(places))
-    cut = (high * scale).floor() / scale
+
+    // Taking the floor would be wrong, since 0.29 * 100 comes out just under 29.
+    closest = (high * scale).round()
+    cut = if closest / scale <= high { closest / scale } else { (closest - 1.0) / scale }
     if low < cut <= high { return cut }
   }
 

@@ -15,6 +15,7 @@ test "a cut has no needless decimal places" {
   expect edges(4, [-0.75, -0.5, 0.1 + 0.2, 12.34]) == [-0.5, 0.0, 12.0]
   expect edges(4, [0.625_51, 0.625_597_028_5]) == [0.625_59]
   expect edges(4, [0.28, 0.29, 1e300]) == [0.29, 1e300]
+  expect edges(4, [0.27, 0.29, 1.0, 1.001]) == [0.29, 1.0, 1.001]
 }
 
 test "a feature with few values is cut at each, however rare" {

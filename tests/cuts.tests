@@ -1,0 +1,82 @@
+// Works out a number's cuts from the rules in NOTES.md, in whole numbers, and compares them with
+// the package's.
+import subgroups { BandCount, Cuts, Study }
+
+pub type Amount = thousandths(i16) | minus_zero | infinity | minus_infinity
+
+pub fn Amount.number(self) -> F64 {
+  match self {
+    :thousandths(count) => F64(count) / 1000.0
+    :minus_zero => -0.0
+    :infinity => F64.infinity()
+    :minus_infinity => -F64.infinity()
+  }
+}
+
+// This stands for infinity. It's beyond any i16, and has no decimal places to drop.
+const endless = 1_000_000
+
+fn Amount.in_thousandths(self) -> Int {
+  match self {
+    :thousandths(count) => count
+    :minus_zero => 0
+    :infinity => endless
+    :minus_infinity => -endless
+  }
+}
+
+pub fn model_cuts(amounts: [Amount], band_count: Int) -> List<F64> {
+  values = amounts.map(amount => amount.in_thousandths())
+  distinct = Set.of(values).keys().sorted()
+  var lowest_of_bands = distinct.filter(value => value != distinct[0])
+  if distinct.size > band_count {
+    lowest_of_bands = List.filled_by(band_count - 1, edge => {
+      ideal = (edge + 1) * values.size / band_count
+      distinct[1..].min_by(value => (values.count(other => other < value) - ideal).abs())
+        else panic("there are several values")
+    })
+  }
+
+  Set.of(lowest_of_bands).keys().map(lowest => {
+    rounded = [1000, 100, 10, 1].map(step => lowest.floor_div(step) * step)
+    cut = rounded.first_where(cut => not values.any(value => cut <= value < lowest)) else lowest
+    if cut == endless { F64.infinity() } else { F64(cut) / 1000.0 }
+  })
+}
+
+fn cuts_of(study: Study<Amount>) -> List<F64> {
+  study.conditions()
+    .filter_map(condition => if condition.test is :at_least(cut) { some(cut) } else { none })
+}
+
+fn chosen_cuts(amounts: [Amount], cuts: Cuts) -> List<F64> {
+  var study = Study.new(amounts, _ => true)
+  study.add_number("x", amount => amount.number(), cuts: cuts)
+  cuts_of(study)
+}
+
+const up_to_24: List<Amount> = List.filled_by(24, at => Amount.thousandths(i16(1000 * at)))
+
+test "a number gets eight bands unless the caller says otherwise" {
+  var study = Study.new(up_to_24, _ => true)
+  study.add_number("x", amount => amount.number())
+  expect cuts_of(study) == [3.0, 6.0, 9.0, 12.0, 15.0, 18.0, 21.0]
+  expect chosen_cuts(up_to_24, :bands(2)) == [12.0]
+  expect chosen_cuts(up_to_24, :bands(3)) == [8.0, 16.0]
+  expect chosen_cuts(up_to_24, :bands(23)).size == 22
+  expect chosen_cuts(up_to_24, :bands(each(24, 1000))).size == 23
+}
+
+test "the cuts agree with the model" (amounts: List<Amount>, repeats: List<u8>, extra: u8) {
+  band_count = BandCount(2 + Int(extra) % 12)
+  all = amounts + repeats.filter_map(at => amounts.get(at % 8))
+  expect chosen_cuts(all, :bands(band_count)) == model_cuts(all, band_count)
+}
+
+test "the cut between two close amounts agrees with the model" {
+  gap = each(1, 2, 20)
+  for low in -1200..1200 {
+    pair = [Amount.thousandths(i16(low)), Amount.thousandths(i16(low + gap))]
+    expect chosen_cuts(pair, :bands(2)) == model_cuts(pair, 2)
+  }
+}
