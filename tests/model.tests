@@ -1,30 +1,55 @@
 // Compares a search with trying every description on the raw records. The model shares nothing
-// with the package but the list of conditions to combine.
+// with the package, not even the list of conditions to combine.
 import random
-import subgroups { Condition, Direction, Group, Report, Study }
+import subgroups { BandCount, Condition, Direction, Group, Report, Study, Test }
+import ./cuts { Amount, model_cuts }
 
 type Few = Int where 0 <= it <= 3
 
-data Case { x: Few?, kind: u8?, a: Bool?, b: Bool, c: Bool, is_hit: Bool }
+data Case { x: Amount?, kind: Text?, a: Bool?, b: Bool, c: Bool, is_hit: Bool }
 
-data Query { min_size: Int, top: Int, max_conditions: Int, direction: Direction }
+data Query {
+  min_size: Int,
+  top: Int,
+  max_conditions: Int,
+  direction: Direction,
+  band_count: BandCount = 8,
+}
 
-fn study_of(cases: [Case]) -> Study<Case> {
+fn study_of(cases: [Case], band_count: BandCount) -> Study<Case> {
   var study = Study.new(cases, case => case.is_hit)
-  study.add_number("x", case => case.x.map(x => F64(x)))
-  study.add_category("kind", case => case.kind.map(kind => "{kind}"))
+  study.add_number("x", case => case.x.map(x => x.number()), cuts: :bands(band_count))
+  study.add_category("kind", case => case.kind)
   study.add_flag("a", case => case.a)
   study.add_flag("b", case => case.b)
   study.add_flag("c", case => case.c)
   study
 }
 
+fn model_conditions(cases: [Case], band_count: Int) -> List<Condition> {
+  cuts = model_cuts(cases.filter_map(case => case.x), band_count)
+  of_x = cuts.map(cut => Test.at_least(cut)) + cuts.map(cut => Test.below(cut))
+  kinds = Set.of(cases.filter_map(case => case.kind)).keys().sorted()
+  of_flag: List<Test> = [:flag_is(true), :flag_is(false)]
+  offered("x", of_x, cases.any(case => case.x is none))
+    + offered("kind", kinds.map(kind => Test.equals(kind)), cases.any(case => case.kind is none))
+    + offered("a", of_flag, cases.any(case => case.a is none))
+    + offered("b", of_flag, false)
+    + offered("c", of_flag, false)
+}
+
+fn offered(feature: Str, tests: [Test], has_missing: Bool) -> List<Condition> {
+  var conditions = tests.map(test => Condition { feature, test })
+  if has_missing { conditions.push(Condition { feature, test: :is_missing }) }
+  conditions
+}
+
 fn meets(case: Case, condition: Condition) -> Bool {
   match (condition.feature[..], condition.test) {
-    ("x", :at_least(cut)) => case.x is some(x) and F64(x) >= cut
-    ("x", :below(cut)) => case.x is some(x) and F64(x) < cut
+    ("x", :at_least(cut)) => case.x is some(x) and x.number() >= cut
+    ("x", :below(cut)) => case.x is some(x) and x.number() < cut
     ("x", :is_missing) => case.x is none
-    ("kind", :equals(name)) => case.kind is some(kind) and name.to_int() == Int(kind)
+    ("kind", :equals(name)) => case.kind == name
     ("kind", :is_missing) => case.kind is none
     ("a", :flag_is(wanted)) => case.a == wanted
     ("a", :is_missing) => case.a is none
@@ -34,15 +59,17 @@ fn meets(case: Case, condition: Condition) -> Bool {
   }
 }
 
-fn fitting(cases: [Case], description: [Condition]) -> List<Case> {
-  cases.filter(case => description.all(condition => meets(case, condition)))
+fn fitting(cases: [Case], description: [Condition]) -> List<Size> {
+  List
+    .filled_by(cases.size, at => Size(at))
+    .filter(at => description.all(condition => meets(cases[at], condition)))
 }
 
-fn hits_in(cases: [Case]) -> Int { cases.count(case => case.is_hit) }
+fn hits_in(cases: [Case], group: [Size]) -> Int { group.count(at => cases[at].is_hit) }
 
 // This is size * (hits / size - all hits / all cases), times the number of cases.
-fn scaled_excess(cases: [Case], group: [Case]) -> Int {
-  hits_in(group) * cases.size - group.size * hits_in(cases)
+fn scaled_excess(cases: [Case], group: [Size]) -> Int {
+  hits_in(cases, group) * cases.size - group.size * cases.count(case => case.is_hit)
 }
 
 // Lists the choices of up to `most` items, with each in the items' own order.
@@ -81,23 +108,36 @@ fn model_groups(cases: [Case], conditions: [Condition], query: Query) -> List<Gr
     Group {
       conditions: description,
       size: group.size,
-      hits: hits_in(group),
+      hits: hits_in(cases, group),
       excess: F64(scaled_excess(cases, group)) / F64(cases.size),
-      shared: best.map(other => fitting(group, other).size),
+      shared: best.map(other => fitting(cases, description + other).size),
     }
   })
 }
 
 fn search(cases: [Case], query: Query) -> Report {
-  study_of(cases).search(query.min_size, query.top, query.max_conditions, query.direction)
+  study_of(cases, query.band_count)
+    .search(query.min_size, query.top, query.max_conditions, query.direction)
 }
 
 fn expect_model_agrees(cases: [Case], query: Query) -> Report {
   report = search(cases, query)
-  expect report.size == cases.size and report.hits == hits_in(cases)
-  expect report.groups == model_groups(cases, study_of(cases).conditions(), query)
+  expect report.size == cases.size and report.hits == cases.count(case => case.is_hit)
+
+  conditions = model_conditions(cases, query.band_count)
+  expect report.groups == model_groups(cases, conditions, query)
+
+  study = study_of(cases, query.band_count)
+  expect study.conditions() == conditions
+  for group in report.groups {
+    expect study.matching(group.conditions) == fitting(cases, group.conditions)
+  }
+
   report
 }
+
+// No two of these are the same name, however alike they look.
+const similar_names: List<Text> = ["a", " a", "A", ""]
 
 // The outcome depends on up to four features together, so that long descriptions get listed.
 fn random_cases(edit rng: random.Rng, count: Int) -> List<Case> {
@@ -106,13 +146,13 @@ fn random_cases(edit rng: random.Rng, count: Int) -> List<Case> {
   outside = if rng.chance(0.5) { 1.0 - inside } else { inside * inside * inside }
   is_copy = rng.chance(0.3)
   List.filled_by(count, _ => {
-    x = Few(rng.below(4))
+    x = rng.below(4)
     (a, b) = (rng.chance(0.7), rng.chance(0.7))
     c = if is_copy { b } else { rng.chance(0.6) }
     is_inside = [b, x >= 1, a, c].first_items(depth).all(holds => holds)
     Case {
-      x: if rng.chance(0.05) { none } else { x },
-      kind: if rng.chance(0.01) { none } else { u8(min(rng.below(4), rng.below(4))) },
+      x: if rng.chance(0.05) { none } else { Amount.thousandths(i16(1000 * (x - 2))) },
+      kind: if rng.chance(0.01) { none } else { similar_names[min(rng.below(4), rng.below(4))] },
       a: if rng.chance(0.01) { none } else { a },
       b,
       c,
@@ -162,21 +202,67 @@ test "a search agrees with the model where some categories are rare" {
   for seed in 0..4 {
     var rng = random.new(seed)
     var cases = List.filled_by(1200, at => {
-      Case { x: 0, kind: 0, a: true, b: rng.chance(0.5), c: rng.chance(0.5), is_hit: at % 2 == 0 }
+      Case {
+        x: :minus_zero,
+        kind: "0",
+        a: true,
+        b: rng.chance(0.5),
+        c: rng.chance(0.5),
+        is_hit: at % 2 == 0,
+      }
     })
 
-    for at in 0..60 { cases[at].kind = u8(1 + rng.below(15)) }
+    for at in 0..60 { cases[at].kind = "{1 + rng.below(15)}" }
     listed.append(expect_model_agrees(cases, query).groups)
   }
 
   expect listed.any(group => group.size == 2 and group.conditions.size > 1)
 }
 
-test "the order of the cases doesn't matter" (seed: u32, direction: Direction) {
+// Gives x many values, with ties and infinities, and makes one range of them mostly hits.
+fn spread_out(edit cases: List<Case>, edit rng: random.Rng) {
+  (step, from) = ([7, 250, 1000][rng.below(3)], rng.between(-20, 16))
+  odd_ones: List<Amount> = [:minus_infinity, :minus_zero, :thousandths(0)]
+  for edit case in cases {
+    if case.x is none { continue }
+    x = rng.between(-20, 20)
+    case.x = :thousandths(i16(x * step))
+    if x > 12 { case.x = :infinity } else if rng.chance(0.2) { case.x = odd_ones[rng.below(3)] }
+    if from <= x < from + 12 and rng.chance(0.7) { case.is_hit = true }
+  }
+}
+
+test "a search agrees with the model where bands have to be chosen" {
+  set_time_limit(120s)
+  var listed = List<Group>()
+  for seed in 0..36 {
+    var rng = random.new(seed)
+    var cases = random_cases(edit rng, [30, 150][seed % 2])
+    spread_out(edit cases, edit rng)
+    query = Query {
+      min_size: rng.below(10),
+      top: 12,
+      max_conditions: 3,
+      direction: Direction.all[seed % 3],
+      band_count: rng.between(2, 10),
+    }
+
+    listed.append(expect_model_agrees(cases, query).groups)
+  }
+
+  expect listed.any(group => group.conditions.count(condition => condition.feature == "x") == 2)
+  expect listed.any(group => group.description().contains("x >= {F64.infinity()}"))
+}
+
+test "the order of the cases doesn't matter" (seed: u32, direction: Direction, is_spread: Bool) {
   var rng = random.new(seed)
   var cases = random_cases(edit rng, 30)
+  if is_spread { spread_out(edit cases, edit rng) }
   query = Query { min_size: 2, top: 8, max_conditions: 3, direction }
   before = search(cases, query)
   rng.shuffle(edit cases)
   expect search(cases, query) == before
+
+  // The text tells -0 from 0, which == doesn't.
+  expect search(cases, query).text() == before.text()
 }
