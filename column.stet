@@ -1,6 +1,6 @@
 // One feature's values for all the records.
 
-import ./condition { Test, Value, accepts }
+import ./condition { Test, Value, accepts, is_named }
 import ./selection { Selection }
 
 pub type Column =
@@ -13,8 +13,23 @@ pub type Categories { pub readonly names: List<Text>, pub readonly codes: List<u
   claim every code in @codes { code is none or (code is some(at) and at < @names.size) }
 
 pub fn Categories.of<Record>(records: [Record], name_of: fn(Record) -> Text?) -> Categories {
+  claim result.codes.size == records.size
+  claim every at, record in records {
+    is_named(Column.categories(result).value(at), name_of(record))
+  }
+
   var code_of = Map<Text, u32>(), codes = List<u32?>()
-  for record in records {
+  for done, record in records {
+    invariant codes.size == done
+    invariant every at, entry in code_of.entry_list() { entry.value == at }
+    invariant every at in 0..done {
+      if codes[at] is some(code) {
+        code_of.entry_list().get(code) is some(entry) and name_of(records[at]) == entry.key
+      } else {
+        name_of(records[at]) is none
+      }
+    }
+
     invariant every _, code in code_of { code < code_of.size }
     invariant every code in codes { code is none or (code is some(at) and at < code_of.size) }
 
@@ -81,8 +96,19 @@ fn Column.has_missing(self) -> Bool {
   }
 }
 
+// Says whether a test is for this kind of feature.
+pub spec fn Column.can_test(self, test: Test) -> Bool {
+  match test {
+    :at_least(_) | :below(_) => self is :numbers(_, _)
+    :equals(_) => self is :categories(_)
+    :flag_is(_) => self is :flags(_)
+    :is_missing => true
+  }
+}
+
 // Returns the records that pass a test, or none if the test is for another kind of feature.
 pub fn Column.select(self, test: Test) -> Selection? {
+  claim (result is not none) == @can_test(test)
   claim if result is some(selection) {
     selection.total == @size()
       and every record in 0..@size() { selection.picks(record) == accepts(test, @value(record)) }

@@ -5,6 +5,18 @@ import json
 // What a record has for one feature.
 pub type Value = number(F64) | category(Str) | flag(Bool) | missing
 
+pub spec fn number_value(number: F64?) -> Value {
+  if number is some(given) { :number(given) } else { :missing }
+}
+
+pub spec fn flag_value(flag: Bool?) -> Value {
+  if flag is some(given) { :flag(given) } else { :missing }
+}
+
+pub spec fn is_named(value: Value, name: Text?) -> Bool {
+  if name is some(given) { value is :category(own) and own == given } else { value is :missing }
+}
+
 pub type Test = at_least(F64) | below(F64) | equals(Text) | flag_is(Bool) | is_missing
 
 // A record with no value for the feature passes only :is_missing.

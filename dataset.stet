@@ -1,7 +1,7 @@
 // The records' outcomes and features, and what it means to filter them by a description.
 
 import ./column { Column }
-import ./condition { Condition, accepts }
+import ./condition { Condition, Value, accepts }
 import ./selection { Selection }
 
 pub type Problem =
@@ -34,9 +34,20 @@ pub fn Dataset.add(edit self, name: Str, take column: Column) {
   require column.size() == @hits.total
   claim fails == (old @columns).has(name)
   claim if fails { identical(self, old self) }
+  claim if succeeds {
+    @columns.get(name) is some(added) and identical(added, column)
+  }
+
+  claim @extends(old self)
 
   if @columns.has(name) { fail Problem.duplicate_feature(name) }
   @columns[name] = column
+}
+
+pub spec fn Dataset.extends(self, earlier: Dataset) -> Bool {
+  identical(@hits, earlier.hits) and every name, column in earlier.columns {
+    @columns.get(name) is some(kept) and identical(kept, column)
+  }
 }
 
 pub fn Dataset.conditions(self) -> List<Condition> {
@@ -48,6 +59,14 @@ pub fn Dataset.conditions(self) -> List<Condition> {
   conditions
 }
 
+pub spec fn Dataset.value(self, feature: Str, record: Int) -> Value {
+  if @columns.get(feature) is some(column) { column.value(record) } else { :missing }
+}
+
+pub spec fn Dataset.can_test(self, condition: Condition) -> Bool {
+  @columns.get(condition.feature) is some(column) and column.can_test(condition.test)
+}
+
 pub spec fn Dataset.meets(self, record: Int, condition: Condition) -> Bool {
   @columns.get(condition.feature) is some(column) and accepts(condition.test, column.value(record))
 }
@@ -57,6 +76,7 @@ pub spec fn Dataset.fits(self, record: Int, description: [Condition]) -> Bool {
 }
 
 pub fn Dataset.select(self, condition: Condition) -> Selection {
+  claim succeeds == @can_test(condition)
   claim if succeeds {
     result.total == @hits.total
       and every record in 0..@hits.total { result.picks(record) == @meets(record, condition) }
@@ -68,6 +88,7 @@ pub fn Dataset.select(self, condition: Condition) -> Selection {
 
 // Returns the records that meet all the conditions.
 pub fn Dataset.filter(self, description: [Condition]) -> Selection {
+  claim succeeds == every condition in description { @can_test(condition) }
   claim if succeeds {
     result.total == @hits.total
       and every record in 0..@hits.total { result.picks(record) == @fits(record, description) }

@@ -3,7 +3,7 @@
 pub module
 
 import ./column { Categories }
-import ./condition
+import ./condition { flag_value, is_named, number_value }
 import ./dataset { Dataset }
 import ./report
 import ./score
@@ -23,9 +23,17 @@ pub type Problem = dataset.Problem
 
 // Some records, their outcomes and the features to test. It borrows the records.
 pub type Study<Record> { records: [Record], dataset: Dataset }
+  claim @dataset.hits.total == @records.size
+  // Adding a feature changes neither the outcomes nor the features that were added before.
+  claim every method {
+    identical(@records, old @records) and @dataset.extends(old @dataset)
+  }
 
 // A record for which is_hit returns true is called a hit.
 pub fn Study.new(records: [Record], is_hit: fn(Record) -> Bool) -> Study<Record> {
+  claim identical(result.records, records) and result.dataset.columns.is_empty()
+  claim every at, record in records { result.dataset.hits.picks(at) == is_hit(record) }
+
   hits = Selection.of(records.size, record => is_hit(records[record]))
   Study { records, dataset: Dataset.new(hits) }
 }
@@ -33,6 +41,18 @@ pub fn Study.new(records: [Record], is_hit: fn(Record) -> Bool) -> Study<Record>
 // Adds a feature that's compared with thresholds, such as an amount.
 pub fn Study.add_number(edit self, name: Str, number_of: fn(Record) -> F64?, cuts: Cuts = :bands(8))
     fails Problem {
+  claim fails
+    == ((old @dataset).columns.has(name)
+      or (any record in @records { number_of(record) is some(number) and number.is_nan() })
+      or (cuts is :at(given) and any cut in given { cut.is_nan() }))
+
+  claim if fails { identical(self, old self) }
+  claim if succeeds {
+    every at, record in @records {
+      identical(@dataset.value(name, at), number_value(number_of(record)))
+    }
+  }
+
   numbers = @records.map(record => number_of(record))
 
   // A NaN would meet no condition at all, so a broken calculation would hide its records.
@@ -49,11 +69,23 @@ pub fn Study.add_number(edit self, name: Str, number_of: fn(Record) -> F64?, cut
 
 // Adds a feature whose values are names, such as a region.
 pub fn Study.add_category(edit self, name: Str, category_of: fn(Record) -> Text?) fails Problem {
+  claim fails == (old @dataset).columns.has(name)
+  claim if fails { identical(self, old self) }
+  claim if succeeds {
+    every at, record in @records { is_named(@dataset.value(name, at), category_of(record)) }
+  }
+
   @dataset.add(name, :categories(Categories.of(@records, category_of)))
 }
 
 // Adds a feature that's true or false.
 pub fn Study.add_flag(edit self, name: Str, flag_of: fn(Record) -> Bool?) fails Problem {
+  claim fails == (old @dataset).columns.has(name)
+  claim if fails { identical(self, old self) }
+  claim if succeeds {
+    every at, record in @records { @dataset.value(name, at) == flag_value(flag_of(record)) }
+  }
+
   @dataset.add(name, :flags(@records.map(record => flag_of(record))))
 }
 
@@ -79,6 +111,11 @@ pub fn Study.conditions(self) -> List<Condition> { @dataset.conditions() }
 
 // Returns the positions of the records that meet all the conditions, in ascending order.
 pub fn Study.matching(self, conditions: [Condition]) -> List<Size> fails Problem {
+  claim succeeds == every condition in conditions { @dataset.can_test(condition) }
+  claim if succeeds {
+    result == range_list(0, @records.size).filter(record => @dataset.fits(record, conditions))
+  }
+
   kept = @dataset.filter(conditions)
   var positions = List<Size>()
   for record in 0..kept.total {
