@@ -1,7 +1,8 @@
 // One feature's values for all the records.
 
-import ./condition { Test, Value, accepts, is_named }
+import ./condition { Test, Value, accepts, comes_before, is_named }
 import ./selection { Selection }
+import ./thresholds { are_ascending }
 
 pub type Column =
   | numbers(values: List<F64?>, cuts: List<F64>)
@@ -11,6 +12,7 @@ pub type Column =
 // Each name is stored once, and a record holds the position of its name.
 pub type Categories { pub readonly names: List<Text>, pub readonly codes: List<u32?> }
   claim every code in @codes { code is none or (code is some(at) and at < @names.size) }
+  claim @names.all_distinct(name => name)
 
 pub fn Categories.of<Record>(records: [Record], name_of: fn(Record) -> Text?) -> Categories {
   claim result.codes.size == records.size
@@ -76,8 +78,36 @@ pub fn Column.gather(self, records: [Size]) -> Column {
   }
 }
 
+pub spec fn Column.has_ascending_cuts(self) -> Bool {
+  if self is :numbers(_, cuts) { are_ascending(cuts) }
+}
+
+// Says whether a test is one of those that a search tries on this feature.
+pub spec fn Column.offers(self, test: Test) -> Bool {
+  match test {
+    :at_least(cut) | :below(cut) => self is :numbers(_, cuts)
+      and any own in cuts { identical(own, cut) }
+    :equals(name) => self is :categories(categories) and categories.names.has(name)
+    :flag_is(_) => self is :flags(_)
+    :is_missing => any record in 0..@size() { @value(record) is :missing }
+  }
+}
+
 // Returns the tests that are worth trying, in an order that doesn't depend on the records' order.
 pub fn Column.tests(self) -> List<Test> {
+  claim every test in result { @offers(test) }
+  claim every test: Test {
+    if @offers(test) {
+      any listed in result { identical(listed, test) }
+    }
+  }
+
+  claim if @has_ascending_cuts() {
+    every j in 0..result.size {
+      every i in 0..j { comes_before(result[i], result[j]) }
+    }
+  }
+
   var tests: List<Test> = match self {
     :numbers(_, cuts) => cuts.map(cut => Test.at_least(cut)) + cuts.map(cut => Test.below(cut))
     :categories(categories) => categories.names.sorted().map(name => Test.equals(name))
@@ -89,6 +119,8 @@ pub fn Column.tests(self) -> List<Test> {
 }
 
 fn Column.has_missing(self) -> Bool {
+  claim result == @offers(:is_missing)
+
   match self {
     :numbers(numbers, _) => numbers.has(none)
     :categories(categories) => categories.codes.has(none)

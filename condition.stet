@@ -30,7 +30,22 @@ pub spec fn accepts(test: Test, value: Value) -> Bool {
   }
 }
 
+// The order in which one feature's tests are offered.
+pub spec fn comes_before(a: Test, b: Test) -> Bool {
+  match (a, b) {
+    (:at_least(low), :at_least(high)) | (:below(low), :below(high)) => low < high
+    (:at_least(_), :below(_)) => true
+    (:equals(first), :equals(second)) => first < second
+    (:flag_is(first), :flag_is(second)) => first and not second
+    else => a is not :is_missing and b is :is_missing
+  }
+}
+
 pub data Condition { feature: Text, test: Test }
+
+pub spec fn includes(conditions: [Condition], wanted: Condition) -> Bool {
+  any condition in conditions { identical(condition, wanted) }
+}
 
 // A cut is printed in full, so that filtering by the printed number finds the same records.
 pub Condition is Shown {

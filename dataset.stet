@@ -1,7 +1,7 @@
 // The records' outcomes and features, and what it means to filter them by a description.
 
 import ./column { Column }
-import ./condition { Condition, Value, accepts }
+import ./condition { Condition, Value, accepts, comes_before, includes }
 import ./selection { Selection }
 
 pub type Problem =
@@ -26,12 +26,13 @@ pub Problem is Shown {
 
 // `hits` picks the records that have the outcome.
 pub type Dataset { pub readonly hits: Selection, pub readonly columns: Map<Text, Column> }
-  claim every _, column in @columns { column.size() == @hits.total }
+  claim every _, column in @columns { column.size() == @hits.total and column.has_ascending_cuts() }
 
 pub fn Dataset.new(take hits: Selection) -> Dataset { Dataset { hits, columns: Map() } }
 
 pub fn Dataset.add(edit self, name: Str, take column: Column) {
   require column.size() == @hits.total
+  proved require column.has_ascending_cuts()
   claim fails == (old @columns).has(name)
   claim if fails { identical(self, old self) }
   claim if succeeds {
@@ -50,9 +51,47 @@ pub spec fn Dataset.extends(self, earlier: Dataset) -> Bool {
   }
 }
 
+pub spec fn Dataset.offers(self, condition: Condition) -> Bool {
+  @columns.get(condition.feature) is some(column) and column.offers(condition.test)
+}
+
+// Features are in the order in which they were added.
+pub spec fn Dataset.comes_before(self, a: Condition, b: Condition) -> Bool {
+  if a.feature == b.feature {
+    comes_before(a.test, b.test)
+  } else {
+    @place_of(a.feature) < @place_of(b.feature)
+  }
+}
+
+pub spec fn Dataset.place_of(self, feature: Str) -> Int {
+  @columns.entry_list().find_where(entry => entry.key == feature) else @columns.size
+}
+
+// Says whether these conditions are all offered, and are in order with none repeated.
+pub spec fn Dataset.offers_in_order(self, conditions: [Condition]) -> Bool {
+  every j in 0..conditions.size {
+    @offers(conditions[j]) and every i in 0..j { @comes_before(conditions[i], conditions[j]) }
+  }
+}
+
 pub fn Dataset.conditions(self) -> List<Condition> {
+  claim @offers_in_order(result)
+  claim every condition: Condition {
+    if @offers(condition) { includes(result, condition) }
+  }
+
   var conditions = List<Condition>()
   for feature, column in @columns {
+    invariant @offers_in_order(conditions)
+    invariant every condition in conditions {
+      @place_of(condition.feature) < @columns.size - _rest.size()
+    }
+
+    invariant every condition: Condition {
+      if @offers(condition) and not _rest.has(condition.feature) { includes(conditions, condition) }
+    }
+
     conditions.append(column.tests().map(test => Condition { feature, test }))
   }
 

@@ -3,7 +3,7 @@
 pub module
 
 import ./column { Categories }
-import ./condition { flag_value, is_named, number_value }
+import ./condition { flag_value, includes, is_named, number_value }
 import ./dataset { Dataset }
 import ./report
 import ./score
@@ -51,6 +51,10 @@ pub fn Study.add_number(edit self, name: Str, number_of: fn(Record) -> F64?, cut
     every at, record in @records {
       identical(@dataset.value(name, at), number_value(number_of(record)))
     }
+  }
+
+  claim if succeeds {
+    @dataset.columns.get(name) is some(:numbers(_, chosen)) and thresholds.obeys(chosen, cuts)
   }
 
   numbers = @records.map(record => number_of(record))
@@ -107,7 +111,14 @@ pub fn Study.search(
 }
 
 // Returns the conditions that a search combines.
-pub fn Study.conditions(self) -> List<Condition> { @dataset.conditions() }
+pub fn Study.conditions(self) -> List<Condition> {
+  claim @dataset.offers_in_order(result)
+  claim every condition: Condition {
+    if @dataset.offers(condition) { includes(result, condition) }
+  }
+
+  @dataset.conditions()
+}
 
 // Returns the positions of the records that meet all the conditions, in ascending order.
 pub fn Study.matching(self, conditions: [Condition]) -> List<Size> fails Problem {

@@ -8,10 +8,32 @@ pub type Cuts =
   | bands(BandCount)  // At most this many bands, with about as many records in each.
   | at(List<F64>)     // Exactly these thresholds, in any order.
 
+pub spec fn are_ascending(cuts: [F64]) -> Bool {
+  every j in 0..cuts.size {
+    every i in 0..j { cuts[i] < cuts[j] }
+  }
+}
+
+// Says whether these thresholds are the ones that were given, or make no more bands than that.
+pub spec fn obeys(chosen: [F64], cuts: Cuts) -> Bool {
+  match cuts {
+    :bands(count) => chosen.size < count
+    :at(given) => (every cut in given { chosen.has(cut) })
+      and every cut in chosen { given.has(cut) }
+  }
+}
+
 // Returns distinct thresholds in ascending order. Nothing that it's given may be NaN.
 pub fn choose(cuts: Cuts, values: [F64?]) -> List<F64> {
+  proved require if cuts is :at(given) {
+    every cut in given { not cut.is_nan() }
+  }
+
+  claim are_ascending(result)
+  claim obeys(result, cuts)
+
   var chosen = match cuts {
-    :bands(count) => band_edges(ascending(values.filter_map(value => value)), count)
+    :bands(count) => ascending(band_edges(ascending(values.filter_map(value => value)), count))
     :at(given) => ascending(given)
   }
 
@@ -20,15 +42,36 @@ pub fn choose(cuts: Cuts, values: [F64?]) -> List<F64> {
 }
 
 fn ascending(values: [F64]) -> List<F64> {
+  claim result.size == values.size
+  claim if values.all(value => not value.is_nan()) {
+    (every value in values { result.has(value) })
+      and (every value in result { values.has(value) })
+      and every j in 0..result.size {
+        every i in 0..j { result[i] <= result[j] }
+      }
+  }
+
   // Adding 0 turns -0 into 0, so that the order of the records can't decide which is printed.
   var sorted = values.map(value => value + 0.0)
+  spec unsorted = sorted
+  prove every at, value in values { value.is_nan() or unsorted[at] == value }
   numbers.sort_floats(edit sorted)
+  prove every value in unsorted {
+    any kept in sorted { identical(kept, value) }
+  } by {
+    count_of_identical(unsorted, value)
+    count_of_identical(sorted, value)
+  }
+
   sorted
 }
 
 // A band can only start where the value changes. Each edge moves to the nearest such place, so a
 // feature that's nearly always 0 still gets a cut that sets the other records apart.
 fn band_edges(sorted: [F64], count: BandCount) -> List<F64> {
+  claim result.size < count
+  claim every cut in result { not cut.is_nan() }
+
   var starts = List<Int>()
   for at in 1..sorted.size {
     if sorted[at - 1] < sorted[at] { starts.push(at) }
@@ -60,6 +103,8 @@ fn short_cut_between(low: F64, high: F64) -> F64 {
 }
 
 fn nearest(ascending_starts: [Int], ideal: Int) -> Int {
+  claim ascending_starts.has(result)
+
   next = ascending_starts.partition_point(start => start < ideal)
   neighbors = ascending_starts[max(next - 1, 0)..].first_items(2)
   neighbors.min_by(start => (start - ideal).abs()) else panic("the values aren't all the same")
