@@ -70,6 +70,9 @@ pub fn Column.size(self) -> Size {
 
 // Returns a column that has just these records' values.
 pub fn Column.gather(self, records: [Size]) -> Column {
+  claim result.size() == records.size
+  claim every at, record in records { identical(result.value(at), @value(record)) }
+
   match self {
     :numbers(numbers, cuts) => :numbers(records.map(record => numbers[record]), cuts)
     :categories(Categories { names, codes }) =>

@@ -1,15 +1,21 @@
 // The records that a description covers, in the form that a search counts fastest.
 
+part proofs/cover
+
 import ./column { Column }
-import ./condition { Condition, Test }
+import ./condition { Condition, Test, accepts, includes }
 import ./dataset { Dataset }
-import ./members { Members, is_rare }
+import ./members { Members, is_ascending, is_rare }
 import ./score { Counts }
 import ./selection { Selection }
 
 // Hits and misses are numbered separately. Hits are usually few, so they can be counted cheaply,
 // and that's often enough to rule a description out.
 pub data Cover { hits: Members, misses: Members }
+
+pub spec fn Cover.is_out_of(self, overall: Counts) -> Bool {
+  @hits.is_out_of(overall.hits) and @misses.is_out_of(overall.misses)
+}
 
 pub fn Cover.everything(overall: Counts) -> Cover {
   Cover {
@@ -29,18 +35,69 @@ pub fn Cover.count_shared(self, other: Cover) -> Counts {
 // The conditions that enough records meet, in the dataset's order, and the cover of each.
 pub data Index { overall: Counts, conditions: List<Condition>, covers: List<Cover> }
 
+// Says whether each cover has exactly the records that meet its condition.
+pub spec fn Index.is_true_to(self, dataset: Dataset) -> Bool {
+  @overall.hits == records_with(dataset, true).size
+    and @overall.misses == records_with(dataset, false).size
+    and @covers.size == @conditions.size
+    and every at, cover in @covers { stands_for(cover, dataset, @conditions[at]) }
+}
+
 pub fn Index.of(dataset: Dataset, min_size: Size) -> Index {
+  claim result.is_true_to(dataset)
+  claim dataset.offers_in_order(result.conditions)
+  claim every condition: Condition {
+    if is_worth_trying(condition, dataset, min_size) { includes(result.conditions, condition) }
+  }
+
   var hits = List<Size>(), misses = List<Size>()
   for record in 0..dataset.hits.total {
+    invariant hits == range_list(0, record).filter(done => dataset.hits.picks(done) == true)
+    invariant misses == range_list(0, record).filter(done => dataset.hits.picks(done) == false)
+
     if dataset.hits.has(record) { hits.push(record) } else { misses.push(record) }
   }
 
   var conditions = List<Condition>(), covers = List<Cover>()
+  prove hits == records_with(dataset, true), misses == records_with(dataset, false)
   for feature, column in dataset.columns {
+    invariant covers.size == conditions.size
+    invariant every at, cover in covers { stands_for(cover, dataset, conditions[at]) }
+    invariant dataset.offers_in_order(conditions)
+    invariant every condition in conditions {
+      dataset.place_of(condition.feature) < dataset.columns.size - _rest.size()
+    }
+
+    invariant every condition: Condition {
+      if is_worth_trying(condition, dataset, min_size) and not _rest.has(condition.feature) {
+        includes(conditions, condition)
+      }
+    }
+
     of_hits = Side.of(column.gather(hits))
     of_misses = Side.of(column.gather(misses))
-    for test in column.tests() {
+    tests = column.tests()
+    spec earlier = conditions
+    for done, test in tests {
+      invariant covers.size == conditions.size
+      invariant every at, cover in covers { stands_for(cover, dataset, conditions[at]) }
+      invariant dataset.offers_in_order(conditions)
+      invariant every condition in conditions {
+        dataset.place_of(condition.feature) <= dataset.place_of(feature)
+          and every later in tests[done..] {
+            dataset.comes_before(condition, Condition { feature, test: later })
+          }
+      }
+
+      invariant earlier.size <= conditions.size and identical(earlier, conditions[..earlier.size])
+      invariant every tried in tests[..done] {
+        if is_worth_trying(Condition { feature, test: tried }, dataset, min_size) {
+          includes(conditions, Condition { feature, test: tried })
+        }
+      }
+
       cover = Cover { hits: of_hits.passing(test), misses: of_misses.passing(test) }
+      proof cover_counts_its_records(cover, dataset, Condition { feature, test })
       if cover.hits.count() + cover.misses.count() < min_size { continue }
       conditions.push(Condition { feature, test })
       covers.push(cover)
@@ -53,16 +110,26 @@ pub fn Index.of(dataset: Dataset, min_size: Size) -> Index {
 // A feature's values for just the hits, or just the misses. The records of all its rare categories
 // are found in one pass, since there may be as many of those as there are records.
 type Side { column: Column, rare: Map<Text, List<Size>> }
+  claim every name, records in @rare { lists_category(records, @column, name) }
 
 fn Side.of(take column: Column) -> Side {
+  claim identical(result.column, column)
+
   var rare = Map<Text, List<Size>>()
   if column is :categories(categories) {
     var records_of = List.filled(categories.names.size, List<Size>())
     for record, code in categories.codes {
+      invariant records_of.size == categories.names.size
+      invariant every at, records in records_of {
+        lists_code(records, categories.codes[..record], at)
+      }
+
       if code is some(at) { records_of[at].push(record) }
     }
 
     for at, records in take records_of {
+      invariant every name, listed in rare { lists_category(listed, column, name) }
+
       if is_rare(records.size, column.size()) { rare[categories.names[at]] = records }
     }
   }
@@ -71,6 +138,11 @@ fn Side.of(take column: Column) -> Side {
 }
 
 fn Side.passing(self, test: Test) -> Members {
+  claim result.is_out_of(@column.size())
+  claim every record in 0..@column.size() {
+    result.has(record) == accepts(test, @column.value(record))
+  }
+
   if test is :equals(name) and @rare.get(name) is some(records) { return :sparse(records) }
   :dense(@column.select(test) else panic("a column takes its own tests"))
 }

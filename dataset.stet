@@ -114,6 +114,14 @@ pub spec fn Dataset.fits(self, record: Int, description: [Condition]) -> Bool {
   every condition in description { @meets(record, condition) }
 }
 
+pub spec fn Dataset.count_fitting(self, description: [Condition]) -> Int {
+  range_list(0, @hits.total).count(record => @fits(record, description))
+}
+
+pub spec fn Dataset.count_fitting_hits(self, description: [Condition]) -> Int {
+  range_list(0, @hits.total).count(record => @fits(record, description) and @hits.picks(record))
+}
+
 pub fn Dataset.select(self, condition: Condition) -> Selection {
   claim succeeds == @can_test(condition)
   claim if succeeds {

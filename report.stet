@@ -163,22 +163,13 @@ pub spec fn has_true_counts(report: Report, dataset: Dataset) -> Bool {
   report.size == dataset.hits.total
     and report.hits == range_list(0, report.size).count(record => dataset.hits.picks(record))
     and every group in report.groups {
-      group.size == count_fitting(dataset, group.conditions)
-        and group.hits == count_fitting_hits(dataset, group.conditions)
+      group.size == dataset.count_fitting(group.conditions)
+        and group.hits == dataset.count_fitting_hits(group.conditions)
         and group.shared.size == report.groups.size
         and every at, other in report.groups {
           group.shared[at] == count_fitting_both(dataset, group.conditions, other.conditions)
         }
     }
-}
-
-spec fn count_fitting(dataset: Dataset, description: [Condition]) -> Int {
-  range_list(0, dataset.hits.total).count(record => dataset.fits(record, description))
-}
-
-spec fn count_fitting_hits(dataset: Dataset, description: [Condition]) -> Int {
-  range_list(0, dataset.hits.total)
-    .count(record => dataset.fits(record, description) and dataset.hits.picks(record))
 }
 
 spec fn count_fitting_both(dataset: Dataset, a: [Condition], b: [Condition]) -> Int {

@@ -15,8 +15,8 @@ spec fn selects_one(selection: Selection, dataset: Dataset, condition: Condition
 }
 
 spec fn is_counted_truly(group: Group, dataset: Dataset, descriptions: [List<Condition>]) -> Bool {
-  group.size == count_fitting(dataset, group.conditions)
-    and group.hits == count_fitting_hits(dataset, group.conditions)
+  group.size == dataset.count_fitting(group.conditions)
+    and group.hits == dataset.count_fitting_hits(group.conditions)
     and group.shared.size == descriptions.size
     and every at, other in descriptions {
       group.shared[at] == count_fitting_both(dataset, group.conditions, other)
@@ -38,9 +38,9 @@ proof fn counts_agree(dataset: Dataset, members: Selection, description: [Condit
   require selects(members, dataset, description)
 
   spec records = range_list(0, members.total)
-  claim records.count(record => members.picks(record)) == count_fitting(dataset, description)
+  claim records.count(record => members.picks(record)) == dataset.count_fitting(description)
   claim records.count(record => members.picks(record) and dataset.hits.picks(record))
-    == count_fitting_hits(dataset, description)
+    == dataset.count_fitting_hits(description)
 }
 
 proof fn scores_agree(
