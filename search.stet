@@ -1,11 +1,14 @@
 // Searches combinations of conditions, depth first, for the best descriptions. It skips a branch
 // when the best that any part of its group could score wouldn't get that part listed.
 
+part proofs/search, proofs/pruning
+
 import ./condition { Condition }
 import ./cover { Cover, Index }
 import ./dataset { Dataset }
-import ./leaders { Leader, Leaders }
-import ./score { Counts, Direction, Scoring }
+import ./leaders { Leader, Leaders, Rank }
+import ./members { is_ascending }
+import ./score { Counts, Direction, Scoring, exact_score }
 
 pub data Options { min_size: Size, top: Size, max_conditions: Size, direction: Direction }
 
@@ -13,6 +16,11 @@ pub data Options { min_size: Size, top: Size, max_conditions: Size, direction: D
 pub data Found { descriptions: List<List<Condition>>, scored: Size }
 
 type Search { options: Options, scoring: Scoring, covers: [Cover], everything: Cover }
+  claim @scoring.direction == @options.direction
+  claim every cover in @covers { cover.is_out_of(@scoring.overall) }
+  claim @everything.is_out_of(@scoring.overall)
+  claim every record in 0..@scoring.overall.hits { @everything.hits.has(record) }
+  claim every record in 0..@scoring.overall.misses { @everything.misses.has(record) }
 
 type Progress { leaders: Leaders, scored: Size = 0 }
 
@@ -36,6 +44,7 @@ pub fn run(dataset: Dataset, options: Options) -> Found {
   var progress = Progress { leaders: Leaders.new(options.top) }
   root = Node { counts: index.overall, to_beat: 0 }
   candidates = List.filled_by(index.covers.size, condition => Branch { condition, node: root })
+  proof search.starts_at_root(root)
   search.refine([], root, search.everything, candidates, edit progress)
   Found {
     descriptions: progress.leaders.list.map(
@@ -56,23 +65,112 @@ fn Search.refine(
   edit progress: Progress,
 ) {
   decreases @options.max_conditions - description.size
+  proved require @is_description(description)
+  proved require @is_node_of(node, description) and @is_cover_of(cover, description)
+  proved require candidates.all_distinct(candidate => candidate.condition)
+  proved require every candidate in candidates { @is_candidate(candidate, description) }
+  proved require @are_sound(progress.leaders)
+  claim @are_sound(progress.leaders)
+
+  // Nothing that it was asked to try is still owed a place, whether it was tried or skipped.
+  claim every rank: Rank {
+    if @is_owed(rank, progress.leaders) {
+      @is_owed(rank, old progress.leaders) and not is_under(rank, description, candidates)
+    }
+  }
+
+  prove every rank: Rank {
+    if is_shorter(description, rank.description) { description.size < rank.description.size }
+  } by {
+    shorter_is_smaller(description, rank.description)
+  }
 
   if description.size >= @options.max_conditions { return }
   var branches = List<Branch>()
-  for candidate in candidates {
+  for done, candidate in candidates {
+    invariant @are_sound(progress.leaders)
+    invariant branches.all_distinct(branch => branch.condition)
+    invariant every branch in branches {
+      @is_branch(branch, description) and adds(candidates[..done], branch.condition)
+    }
+
+    invariant every rank: Rank {
+      if @is_owed(rank, progress.leaders) { @is_owed(rank, old progress.leaders) }
+    }
+
+    invariant every rank: Rank {
+      if @is_owed(rank, progress.leaders) and is_subset(description, rank.description) {
+        every tried in candidates[..done] {
+          if rank.description.has(tried.condition) {
+            adds(branches, tried.condition)
+              and is_shorter(description + [tried.condition], rank.description)
+          }
+        }
+      }
+    }
+
     if @try_adding(description, node, cover, candidate, edit progress) is some(branch) {
       branches.push(branch)
+    }
+  }
+
+  prove every rank: Rank {
+    if @is_owed(rank, progress.leaders) and is_under(rank, description, candidates) {
+      is_left_to(rank, description, branches) and description.size + 1 < rank.description.size
+    }
+  } by {
+    if @is_owed(rank, progress.leaders) and is_under(rank, description, candidates) {
+      prove is_left_to(rank, description, branches)
+      left_is_longer(rank, description, branches)
     }
   }
 
   if description.size + 1 == @options.max_conditions { return }
 
   // Following the best first raises the leaders' scores early, which prunes more of the rest.
+  spec tried = branches
   branches.retain(branch => @is_promising(branch.node, progress.leaders))
+  prove every rank: Rank {
+    if @is_owed(rank, progress.leaders) and is_under(rank, description, candidates) {
+      is_left_to(rank, description, branches)
+    }
+  } by {
+    prove every branch in tried {
+      if @is_owed(rank, progress.leaders)
+          and is_shorter(description + [branch.condition], rank.description) {
+        @is_within(rank, branch.node)
+      }
+    } by {
+      @longer_is_within(rank, branch.node, description + [branch.condition])
+    }
+  }
+
   branches.sort_by(branch => -@scoring.score(branch.node.counts))
   for at, branch in branches {
+    invariant @are_sound(progress.leaders)
+    invariant every rank: Rank {
+      if @is_owed(rank, progress.leaders) { @is_owed(rank, old progress.leaders) }
+    }
+
+    invariant every rank: Rank {
+      if @is_owed(rank, progress.leaders) and is_under(rank, description, candidates) {
+        is_left_to(rank, description, branches[at..])
+      }
+    }
+
+    spec longer = description + [branch.condition]
+    prove every rank: Rank {
+      if @is_listable(rank) and is_shorter(longer, rank.description) {
+        @is_within(rank, branch.node)
+      }
+    } by {
+      @longer_is_within(rank, branch.node, longer)
+    }
+
     if not @is_promising(branch.node, progress.leaders) { continue }
     narrower = cover.intersection(@covers[branch.condition])
+    proof @narrow_cover(cover, description, branch.condition, narrower)
+    proof @later_branches_are_candidates(description, branches, at)
 
     // allow(deep-input): each level adds a condition, and the caller limits those.
     @refine(
@@ -95,9 +193,34 @@ fn Search.try_adding(
   candidate: Branch,
   edit progress: Progress,
 ) -> Branch? {
+  proved require @is_description(description) and description.size < @options.max_conditions
+  proved require @is_node_of(node, description) and @is_cover_of(cover, description)
+  proved require @is_candidate(candidate, description)
+  proved require @are_sound(progress.leaders)
+  claim @are_sound(progress.leaders)
+  claim if result is some(branch) {
+    branch.condition == candidate.condition and @is_branch(branch, description)
+  }
+
+  claim every rank: Rank {
+    if @is_owed(rank, progress.leaders) { @is_owed(rank, old progress.leaders) }
+  }
+
+  claim every rank: Rank {
+    if @is_owed(rank, progress.leaders)
+        and is_subset(description + [candidate.condition], rank.description) {
+      result is not none and is_shorter(description + [candidate.condition], rank.description)
+    }
+  }
+
   sibling = candidate.node
   to_beat = max(node.to_beat, sibling.to_beat)
   added = @covers[candidate.condition]
+
+  spec extended = description + [candidate.condition]
+  spec other = sibling_of(description, candidate.condition)
+  proof @count_added(cover, description, candidate.condition)
+  proof @extending_narrows(description, node, candidate)
 
   // Counting is the slow part, so each count starts as an upper limit, and the bound is tried
   // before either is made exact.
@@ -113,12 +236,20 @@ fn Search.try_adding(
 
   progress.scored += 1
   if counts.size() < @options.min_size { return none }
+  proof @useless_is_never_listed(
+    description, candidate.condition, node.counts, sibling.counts, counts,
+  )
   if @is_useless(node.counts, counts) or @is_useless(sibling.counts, counts) { return none }
 
   score = @scoring.score(counts)
+  prove score == @score_of(extended)
+  proof @only_one_rank(extended)
   if score > to_beat and progress.leaders.could_admit(score) {
     longer = (description + [candidate.condition]).sorted()
-    if @beats_shorter(score, @everything, longer, description.size) {
+    prove is_ascending(longer) and is_subset(longer, extended) and is_subset(extended, longer)
+    proof @listable_when_it_beats_shorter(extended, longer)
+    if @beats_shorter(score, @everything, longer, description.size, proof_only([])) {
+      prove @is_listable(Rank { score, description: longer })
       progress.leaders.offer(Leader { score, description: longer })
     }
   }
@@ -128,6 +259,12 @@ fn Search.try_adding(
 
 // Says whether some part of a group could both join the leaders and score more than to_beat.
 fn Search.is_promising(self, node: Node, leaders: Leaders) -> Bool {
+  claim every rank: Rank {
+    if @is_owed(rank, leaders) and @is_within(rank, node) { result }
+  } by {
+    if @is_owed(rank, leaders) and @is_within(rank, node) { @bound_holds(rank, node.counts) }
+  }
+
   @scoring.best_within(node.counts, @options.min_size) is some(best)
     and best > node.to_beat
     and leaders.could_admit(best)
@@ -136,6 +273,8 @@ fn Search.is_promising(self, node: Node, leaders: Leaders) -> Bool {
 // Says whether a condition removed only records that were helping the score. Whatever is added
 // later, the description will then score at least as well without that condition.
 fn Search.is_useless(self, without: Counts, narrowed: Counts) -> Bool {
+  claim if result { @drops_only_help(without, narrowed) }
+
   match @options.direction {
     :higher => narrowed.misses == without.misses
     :lower => narrowed.hits == without.hits
@@ -145,17 +284,34 @@ fn Search.is_useless(self, without: Counts, narrowed: Counts) -> Bool {
 
 // Says whether a score beats each description that narrows `base` by up to `room` of these
 // conditions.
-fn Search.beats_shorter(self, score: i128, base: Cover, conditions: [Size], room: Size) -> Bool {
+fn Search.beats_shorter(
+  self,
+  score: i128,
+  base: Cover,
+  conditions: [Size],
+  room: Size,
+  chosen: ProofOnly<List<Size>>,
+) -> Bool {
   decreases room
+  proved require @is_cover_of(base, chosen)
+  proved require every condition in conditions { condition < @covers.size }
+  claim result == @beats(score, chosen, conditions, room)
 
   if room == 0 { return true }
   for at, condition in conditions {
+    invariant @beats(score, chosen, conditions, room)
+      == @beats(score, chosen, conditions[at..], room)
+
+    proof @count_added(base, chosen, condition)
     if @scoring.score(base.count_shared(@covers[condition])) >= score { return false }
     rest = conditions[at + 1..]
     if room == 1 or rest.is_empty() { continue }
 
+    narrower = base.intersection(@covers[condition])
+    proof @narrow_cover(base, chosen, condition, narrower)
+
     // allow(deep-input): each level adds a condition, and the caller limits those.
-    if not @beats_shorter(score, base.intersection(@covers[condition]), rest, room - 1) {
+    if not @beats_shorter(score, narrower, rest, room - 1, proof_only(chosen + [condition])) {
       return false
     }
   }

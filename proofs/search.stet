@@ -1,0 +1,156 @@
+// What the search knows as it goes. A description here is a list of positions in the index, in any
+// order, and its counts are those of the records that all its conditions' covers have.
+
+part of search
+
+spec data Choice { conditions: List<Int> }
+
+spec fn is_subset(a: [Int], b: [Int]) -> Bool {
+  every condition in a { b.has(condition) }
+}
+
+spec fn is_shorter(a: [Int], b: [Int]) -> Bool { is_subset(a, b) and not is_subset(b, a) }
+
+spec fn Search.is_description(self, description: [Int]) -> Bool {
+  description.all_distinct(condition => condition)
+    and every condition in description { 0 <= condition < @covers.size }
+}
+
+// Hits and misses are numbered separately, and is_hit says which of them is meant.
+spec fn Search.covers_record(self, description: [Int], is_hit: Bool, record: Int) -> Bool {
+  every condition in description {
+    @covers.get(condition) is some(cover)
+      and if is_hit { cover.hits.has(record) } else { cover.misses.has(record) }
+  }
+}
+
+spec fn Search.records(self, is_hit: Bool) -> [Int] {
+  range_list(0, if is_hit { @scoring.overall.hits } else { @scoring.overall.misses })
+}
+
+spec fn Search.count(self, description: [Int], is_hit: Bool) -> Int {
+  opaque
+
+  claim 0 <= result <= @records(is_hit).size
+
+  @records(is_hit).count(record => @covers_record(description, is_hit, record))
+}
+
+spec fn Search.score_of(self, description: [Int]) -> Int {
+  hits = @count(description, true)
+  overall = @scoring.overall
+  size = hits + @count(description, false)
+  exact_score(size, hits, overall.hits + overall.misses, overall.hits, @scoring.direction)
+}
+
+spec fn Search.is_cover_of(self, cover: Cover, description: [Int]) -> Bool {
+  opaque
+  cover.is_out_of(@scoring.overall)
+    and (every record in 0..@scoring.overall.hits {
+      cover.hits.has(record) == @covers_record(description, true, record)
+    })
+    and every record in 0..@scoring.overall.misses {
+      cover.misses.has(record) == @covers_record(description, false, record)
+    }
+}
+
+spec fn Search.are_counts_of(self, counts: Counts, description: [Int]) -> Bool {
+  counts.hits == @count(description, true) and counts.misses == @count(description, false)
+}
+
+spec fn Search.beats_all_shorter(self, description: [Int]) -> Bool {
+  opaque
+  every shorter: Choice {
+    if is_shorter(shorter.conditions, description) {
+      @score_of(shorter.conditions) < @score_of(description)
+    }
+  }
+}
+
+// Says whether a description would be listed, if there were room for them all.
+spec fn Search.is_listable(self, rank: Rank) -> Bool {
+  opaque
+  description = rank.description
+  is_ascending(description)
+    and @is_description(description)
+    and 1 <= description.size <= @options.max_conditions
+    and @count(description, true) + @count(description, false) >= @options.min_size
+    and rank.score == @score_of(description)
+    and @beats_all_shorter(description)
+}
+
+// Says whether the answer would be wrong if the search stopped with these leaders.
+spec fn Search.is_owed(self, rank: Rank, leaders: Leaders) -> Bool {
+  @is_listable(rank) and not leaders.settles(rank)
+}
+
+spec fn Search.are_sound(self, leaders: Leaders) -> Bool {
+  leaders.room == @options.top and every leader in leaders.list { @is_listable(leader.rank()) }
+}
+
+// Says whether a rank has no more records than a node, and scores more than its to_beat.
+spec fn Search.is_within(self, rank: Rank, node: Node) -> Bool {
+  @count(rank.description, true) <= node.counts.hits
+    and @count(rank.description, false) <= node.counts.misses
+    and rank.score > node.to_beat
+}
+
+spec fn Search.is_node_of(self, node: Node, description: [Int]) -> Bool {
+  opaque
+  @are_counts_of(node.counts, description) and node.to_beat >= 0 and every rank: Rank {
+    if @is_listable(rank) and is_shorter(description, rank.description) {
+      rank.score > node.to_beat
+    }
+  }
+}
+
+// The empty description has no last condition to replace, so it's its own sibling.
+spec fn sibling_of(description: [Int], condition: Int) -> [Int] {
+  if description.is_empty() { [] } else { description[..description.size - 1] + [condition] }
+}
+
+spec fn Search.is_candidate(self, candidate: Branch, description: [Int]) -> Bool {
+  candidate.condition < @covers.size
+    and not description.has(candidate.condition)
+    and @is_node_of(candidate.node, sibling_of(description, candidate.condition))
+}
+
+spec fn Search.is_branch(self, branch: Branch, description: [Int]) -> Bool {
+  branch.condition < @covers.size
+    and not description.has(branch.condition)
+    and @is_node_of(branch.node, description + [branch.condition])
+}
+
+spec fn adds(branches: [Branch], condition: Int) -> Bool {
+  any branch in branches { branch.condition == condition }
+}
+
+// Says whether a rank adds one or more of the candidates to a description, and nothing else.
+spec fn is_under(rank: Rank, description: [Int], candidates: [Branch]) -> Bool {
+  is_shorter(description, rank.description) and every condition in rank.description {
+    description.has(condition) or adds(candidates, condition)
+  }
+}
+
+// Says whether each condition that a rank adds is that of a branch, which the rank goes beyond.
+spec fn is_left_to(rank: Rank, description: [Int], branches: [Branch]) -> Bool {
+  every condition in rank.description {
+    description.has(condition)
+      or (adds(branches, condition) and is_shorter(description + [condition], rank.description))
+  }
+}
+
+// Says whether a score beats each description that adds from 1 to `room` of the conditions.
+spec fn Search.beats(self, score: Int, chosen: [Int], conditions: [Int], room: Int) -> Bool {
+  decreases conditions.size
+
+  if room <= 0 or conditions.is_empty() { return true }
+  @score_of(chosen + [conditions[0]]) < score
+    and @beats(score, chosen + [conditions[0]], conditions[1..], room - 1)
+    and @beats(score, chosen, conditions[1..], room)
+}
+
+spec fn Search.drops_only_help(self, without: Counts, narrowed: Counts) -> Bool {
+  (@scoring.direction is :lower or narrowed.misses == without.misses)
+    and (@scoring.direction is :higher or narrowed.hits == without.hits)
+}
