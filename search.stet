@@ -1,12 +1,15 @@
 // Searches combinations of conditions, depth first, for the best descriptions. It skips a branch
 // when the best that any part of its group could score wouldn't get that part listed.
 
-part proofs/search, proofs/pruning
+part proofs/search, proofs/pruning, proofs/answer
 
-import ./condition { Condition }
-import ./cover { Cover, Index }
+import ./best
+import ./condition { Condition, includes }
+import ./cover {
+  Cover, Index, count_on_side, is_worth_trying, records_with, sides_add_up, stands_for,
+}
 import ./dataset { Dataset }
-import ./leaders { Leader, Leaders, Rank }
+import ./leaders { Leader, Leaders, Rank, outranks }
 import ./members { is_ascending }
 import ./score { Counts, Direction, Scoring, exact_score }
 
@@ -33,6 +36,8 @@ data Node { counts: Counts, to_beat: i128 }
 data Branch { condition: Size, node: Node }
 
 pub fn run(dataset: Dataset, options: Options) -> Found {
+  claim best.is_best_list(dataset, result.descriptions, options)
+
   index = Index.of(dataset, options.min_size)
   search = Search {
     options,
@@ -44,14 +49,12 @@ pub fn run(dataset: Dataset, options: Options) -> Found {
   var progress = Progress { leaders: Leaders.new(options.top) }
   root = Node { counts: index.overall, to_beat: 0 }
   candidates = List.filled_by(index.covers.size, condition => Branch { condition, node: root })
-  proof search.starts_at_root(root)
+  proof search.starts_at_root(root, candidates)
   search.refine([], root, search.everything, candidates, edit progress)
-  Found {
-    descriptions: progress.leaders.list.map(
-      leader => leader.description.map(at => index.conditions[at])
-    ),
-    scored: progress.scored,
-  }
+  descriptions =
+    progress.leaders.list.map(leader => leader.description.map(at => index.conditions[at]))
+  proof search.leaders_are_best(index, dataset, progress.leaders, descriptions)
+  Found { descriptions, scored: progress.scored }
 }
 
 // Tries the descriptions that add some of the candidates to this one. A candidate's node is a
@@ -265,9 +268,9 @@ fn Search.is_promising(self, node: Node, leaders: Leaders) -> Bool {
     if @is_owed(rank, leaders) and @is_within(rank, node) { @bound_holds(rank, node.counts) }
   }
 
-  @scoring.best_within(node.counts, @options.min_size) is some(best)
-    and best > node.to_beat
-    and leaders.could_admit(best)
+  @scoring.best_within(node.counts, @options.min_size) is some(bound)
+    and bound > node.to_beat
+    and leaders.could_admit(bound)
 }
 
 // Says whether a condition removed only records that were helping the score. Whatever is added

@@ -2,6 +2,7 @@
 
 pub module
 
+import ./best
 import ./column { Categories }
 import ./condition { flag_value, includes, is_named, number_value }
 import ./dataset { Dataset }
@@ -102,6 +103,14 @@ pub fn Study.search(
   max_conditions: Size = 3,
   direction: Direction = :higher,
 ) -> Report {
+  // The groups are the ones that trying every description would give, best first.
+  claim best.is_best_list(@dataset, result.groups.map(group => group.conditions), search.Options {
+    min_size,
+    top,
+    max_conditions,
+    direction,
+  })
+
   claim report.has_true_counts(result, @dataset)
   claim every group in result.groups { group.size >= min_size }
   claim every group in result.groups { report.beats_shorter(@dataset, group.conditions, direction) }

@@ -101,8 +101,18 @@ proof fn Search.listable_beats(self, rank: Rank, shorter: [Int]) {
   }
 }
 
-proof fn Search.starts_at_root(self, root: Node) {
+proof fn Search.starts_at_root(self, root: Node, candidates: [Branch]) {
   require root.counts == @scoring.overall, root.to_beat == 0
+  require candidates.size == @covers.size,
+    every at, candidate in candidates { candidate.condition == at }
+  claim every rank: Rank {
+    if @is_listable(rank) { is_under(rank, [], candidates) }
+  } by {
+    unfold @is_listable(rank)
+    prove not is_subset(rank.description, [])
+    prove every condition in rank.description { candidates[condition].condition == condition }
+  }
+
   claim @is_node_of(root, []) and @is_cover_of(@everything, [])
 
   @empty_scores_nothing()
@@ -189,7 +199,7 @@ proof fn Search.bound_holds(self, rank: Rank, counts: Counts) {
   require @is_listable(rank)
   require @count(rank.description, true) <= counts.hits,
     @count(rank.description, false) <= counts.misses
-  claim @scoring.best_within(counts, @options.min_size) is some(best) and rank.score <= best
+  claim @scoring.best_within(counts, @options.min_size) is some(bound) and rank.score <= bound
 
   unfold @is_listable(rank)
   spec part = Counts {

@@ -1,0 +1,88 @@
+// Says what a search has to return, by speaking of one record at a time and of every description
+// that there could be. Only claims use it, and it shares no code with the search.
+
+import ./condition { Condition, includes }
+import ./dataset { Dataset }
+import ./score { Direction, exact_score }
+import ./search { Options }
+
+// Any list of conditions at all.
+pub spec data Description { conditions: List<Condition> }
+
+pub spec fn score_of(dataset: Dataset, description: [Condition], direction: Direction) -> Int {
+  exact_score(
+    dataset.count_fitting(description),
+    dataset.count_fitting_hits(description),
+    dataset.hits.total,
+    range_list(0, dataset.hits.total).count(record => dataset.hits.picks(record)),
+    direction,
+  )
+}
+
+pub spec fn is_made_from_fewer(shorter: [Condition], longer: [Condition]) -> Bool {
+  (every condition in shorter { includes(longer, condition) })
+    and any condition in longer { not includes(shorter, condition) }
+}
+
+// One of the shorter descriptions is the empty one, whose score is 0.
+pub spec fn beats_all_shorter(
+  dataset: Dataset,
+  description: [Condition],
+  direction: Direction,
+) -> Bool {
+  opaque
+  every shorter: Description {
+    if is_made_from_fewer(shorter.conditions, description) {
+      score_of(dataset, shorter.conditions, direction) < score_of(dataset, description, direction)
+    }
+  }
+}
+
+// Says whether a description would be listed, if there were room for them all.
+pub spec fn qualifies(dataset: Dataset, description: [Condition], options: Options) -> Bool {
+  opaque
+  dataset.offers_in_order(description)
+    and 1 <= description.size <= options.max_conditions
+    and dataset.count_fitting(description) >= options.min_size
+    and beats_all_shorter(dataset, description, options.direction)
+}
+
+// The higher score wins, then the shorter description, and then the first condition that differs.
+pub spec fn is_better(
+  dataset: Dataset,
+  a: [Condition],
+  b: [Condition],
+  direction: Direction,
+) -> Bool {
+  opaque
+  (score_a, score_b) = (score_of(dataset, a, direction), score_of(dataset, b, direction))
+  if score_a != score_b { return score_a > score_b }
+  if a.size != b.size { return a.size < b.size }
+  any at in 0..a.size {
+    identical(a[..at], b[..at]) and dataset.comes_before(a[at], b[at])
+  }
+}
+
+pub spec fn is_best_list(dataset: Dataset, listed: [List<Condition>], options: Options) -> Bool {
+  listed.size <= options.top
+    and (every description in listed { qualifies(dataset, description, options) })
+    and (every j in 0..listed.size {
+      every i in 0..j { is_better(dataset, listed[i], listed[j], options.direction) }
+    })
+    and every other: Description {
+      if qualifies(dataset, other.conditions, options) {
+        is_listed_or_beaten(dataset, other.conditions, listed, options)
+      }
+    }
+}
+
+pub spec fn is_listed_or_beaten(
+  dataset: Dataset,
+  other: [Condition],
+  listed: [List<Condition>],
+  options: Options,
+) -> Bool {
+  (any description in listed { identical(description, other) })
+    or (listed.size == options.top
+      and every description in listed { is_better(dataset, description, other, options.direction) })
+}
