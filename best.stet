@@ -1,6 +1,8 @@
 // Says what a search has to return, by speaking of one record at a time and of every description
 // that there could be. Only claims use it, and it shares no code with the search.
 
+part proofs/best
+
 import ./condition { Condition, includes }
 import ./dataset { Dataset }
 import ./score { Direction, exact_score }

@@ -177,6 +177,17 @@ spec fn count_fitting_both(dataset: Dataset, a: [Condition], b: [Condition]) -> 
     .count(record => dataset.fits(record, a) and dataset.fits(record, b))
 }
 
+// Compares a group's rate with that of the records outside it, of which there have to be some.
+pub spec fn differs_from_rest(group: Group, report: Report, direction: Direction) -> Bool {
+  own = group.hits * (report.size - group.size)
+  rest = (report.hits - group.hits) * group.size
+  0 < group.size < report.size and match direction {
+    :higher => own > rest
+    :lower => own < rest
+    :either => own != rest
+  }
+}
+
 // Each bit of `kept` says whether one condition is kept, so the numbers below `whole` stand for all
 // the shorter descriptions. One of them is the empty description, whose score is 0.
 pub spec fn beats_shorter(

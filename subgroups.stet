@@ -115,7 +115,15 @@ pub fn Study.search(
   claim every group in result.groups { group.size >= min_size }
   claim every group in result.groups { report.beats_shorter(@dataset, group.conditions, direction) }
 
-  found = search.run(@dataset, search.Options { min_size, top, max_conditions, direction })
+  // What a reader of the report mustn't be misled about, in terms of its own numbers.
+  claim every group in result.groups { report.differs_from_rest(group, result, direction) }
+  claim every j in 0..result.groups.size {
+    every i in 0..j { result.groups[i].conditions != result.groups[j].conditions }
+  }
+
+  options = search.Options { min_size, top, max_conditions, direction }
+  found = search.run(@dataset, options)
+  proof best.groups_are_real(@dataset, found.descriptions, options)
   report.build(@dataset, found.descriptions, min_size, direction, found.scored)
 }
 
