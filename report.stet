@@ -1,11 +1,13 @@
 // Turns descriptions into what the user is told. It takes nothing else from the search: it counts
 // the records again, and checks each rule, so that its claims hold whatever the search does.
 
-part report_text, proofs/report
+part report_text, proofs/report, proofs/checks
 
-import ./condition { Condition }
+import ./best
+import ./condition { Condition, includes }
 import ./dataset { Dataset }
 import ./score { Counts, Direction, Scoring, exact_score }
+import ./search { Options }
 import ./selection { Selection }
 
 pub data Group {
@@ -42,6 +44,11 @@ pub fn build(
   claim has_true_counts(result, dataset)
   claim every group in result.groups { group.size >= min_size }
   claim every group in result.groups { beats_shorter(dataset, group.conditions, direction) }
+  claim if every description in descriptions {
+    passes_checks(dataset, description, min_size, direction)
+  } {
+    reject never called
+  }
 
   members = List.filled_by(descriptions.size, at => filter(dataset, descriptions[at]))
   var groups = List<Group>()
@@ -50,9 +57,9 @@ pub fn build(
     invariant every group in groups { is_counted_truly(group, dataset, descriptions) }
 
     group = measure(dataset, descriptions, members, at)
-    if group.size < min_size { panic("a group is smaller than the minimum") }
+    if group.size < min_size { reject("a group is smaller than the minimum") }
     if not is_worth_its_length(dataset, conditions, direction) {
-      panic("a description is no better than a shorter one")
+      reject("a description is no better than a shorter one")
     }
 
     groups.push(group)
@@ -60,6 +67,8 @@ pub fn build(
 
   Report { size: dataset.hits.total, hits: dataset.hits.count(), groups, scored }
 }
+
+fn reject(why: Str) -> never { panic("{why}") }
 
 fn filter(dataset: Dataset, description: [Condition]) -> Selection {
   claim selects(result, dataset, description)
@@ -113,7 +122,7 @@ fn score_of(dataset: Dataset, members: Selection, direction: Direction) -> i128 
 }
 
 fn is_worth_its_length(dataset: Dataset, description: [Condition], direction: Direction) -> Bool {
-  claim if result { beats_shorter(dataset, description, direction) }
+  claim result == beats_shorter(dataset, description, direction)
 
   parts = List.filled_by(description.size, at => select(dataset, description[at]))
   whole = (1 << description.size) - 1

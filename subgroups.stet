@@ -121,9 +121,18 @@ pub fn Study.search(
     every i in 0..j { result.groups[i].conditions != result.groups[j].conditions }
   }
 
+  // The report's own checks on the search never fail.
+  claim report.reject never called
+
   options = search.Options { min_size, top, max_conditions, direction }
   found = search.run(@dataset, options)
   proof best.groups_are_real(@dataset, found.descriptions, options)
+  prove every description in found.descriptions {
+    report.passes_checks(@dataset, description, min_size, direction)
+  } by {
+    report.qualifying_passes_checks(@dataset, description, options)
+  }
+
   report.build(@dataset, found.descriptions, min_size, direction, found.scored)
 }
 
