@@ -39,7 +39,7 @@ pub fn Dataset.add(edit self, name: Str, take column: Column) {
     @columns.get(name) is some(added) and identical(added, column)
   }
 
-  claim @extends(old self)
+  claim @extends(old self) and @columns.size == old @columns.size + Int(succeeds)
 
   if @columns.has(name) { fail Problem.duplicate_feature(name) }
   @columns[name] = column
@@ -47,7 +47,9 @@ pub fn Dataset.add(edit self, name: Str, take column: Column) {
 
 pub spec fn Dataset.extends(self, earlier: Dataset) -> Bool {
   identical(@hits, earlier.hits) and every name, column in earlier.columns {
-    @columns.get(name) is some(kept) and identical(kept, column)
+    @columns.get(name) is some(kept)
+      and identical(kept, column)
+      and @place_of(name) == earlier.place_of(name)
   }
 }
 

@@ -25,9 +25,11 @@ pub type Problem = dataset.Problem
 // Some records, their outcomes and the features to test. It borrows the records.
 pub type Study<Record> { records: [Record], dataset: Dataset }
   claim @dataset.hits.total == @records.size
-  // Adding a feature changes neither the outcomes nor the features that were added before.
+  // Adding a feature puts it last, and changes neither the outcomes nor the other features.
   claim every method {
-    identical(@records, old @records) and @dataset.extends(old @dataset)
+    identical(@records, old @records)
+      and @dataset.extends(old @dataset)
+      and @dataset.columns.size == old @dataset.columns.size + Int(succeeds)
   }
 
 // A record for which is_hit returns true is called a hit.

@@ -54,6 +54,11 @@ test "nothing is listed where nothing differs" {
     .is_empty()
 }
 
+test "by default it lists ten groups of up to three conditions" {
+  study = study_of_bits(every_byte, 8, record => record == 255)
+  expect study.search(1).groups.map(group => group.conditions.size) == List.filled(10, 3)
+}
+
 test "the largest limits mean no limit" {
   study = study_of_bits(every_byte, 8, record => record == 255)
   report = study.search(0, top: 1 << 56, max_conditions: 1 << 56)
