@@ -32,9 +32,6 @@ pub fn Categories.of<Record>(records: [Record], name_of: fn(Record) -> Text?) ->
       }
     }
 
-    invariant every _, code in code_of { code < code_of.size }
-    invariant every code in codes { code is none or (code is some(at) and at < code_of.size) }
-
     codes.push(name_of(record).map(name => code_of.get_or_insert(name, u32(code_of.size))))
   }
 

@@ -119,7 +119,6 @@ fn Side.of(take column: Column) -> Side {
   if column is :categories(categories) {
     var records_of = List.filled(categories.names.size, List<Size>())
     for record, code in categories.codes {
-      invariant records_of.size == categories.names.size
       invariant every at, records in records_of {
         lists_code(records, categories.codes[..record], at)
       }
@@ -128,8 +127,6 @@ fn Side.of(take column: Column) -> Side {
     }
 
     for at, records in take records_of {
-      invariant every name, listed in rare { lists_category(listed, column, name) }
-
       if is_rare(records.size, column.size()) { rare[categories.names[at]] = records }
     }
   }

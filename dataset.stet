@@ -85,7 +85,6 @@ pub fn Dataset.conditions(self) -> List<Condition> {
 
   var conditions = List<Condition>()
   for feature, column in @columns {
-    invariant @offers_in_order(conditions)
     invariant every condition in conditions {
       @place_of(condition.feature) < @columns.size - _rest.size()
     }

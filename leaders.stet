@@ -55,7 +55,6 @@ pub fn Leaders.offer(edit self, take leader: Leader) {
 
   place = @list.partition_point(other => ranks_before(other, leader))
   if @list.get(place) is some(other) and other == leader { return }
-  proof if place < @list.size { one_outranks(leader.rank(), @list[place].rank()) }
   @list.insert(place, leader)
   @list.truncate(@room)
 }

@@ -95,9 +95,6 @@ fn measure(
   var shared = List<Size>()
   for other, selection in members {
     invariant shared.size == other
-    invariant every done, count in shared {
-      count == count_fitting_both(dataset, descriptions[at], descriptions[done])
-    }
 
     shared.push(own.count_shared(selection))
   }

@@ -91,14 +91,9 @@ fn Search.refine(
   if description.size >= @options.max_conditions { return }
   var branches = List<Branch>()
   for done, candidate in candidates {
-    invariant @are_sound(progress.leaders)
     invariant branches.all_distinct(branch => branch.condition)
     invariant every branch in branches {
       @is_branch(branch, description) and adds(candidates[..done], branch.condition)
-    }
-
-    invariant every rank: Rank {
-      if @is_owed(rank, progress.leaders) { @is_owed(rank, old progress.leaders) }
     }
 
     invariant every rank: Rank {
@@ -117,13 +112,13 @@ fn Search.refine(
     }
   }
 
+  // Whatever is still owed adds at least two conditions, and each of them has a branch.
   prove every rank: Rank {
     if @is_owed(rank, progress.leaders) and is_under(rank, description, candidates) {
       is_left_to(rank, description, branches) and description.size + 1 < rank.description.size
     }
   } by {
     if @is_owed(rank, progress.leaders) and is_under(rank, description, candidates) {
-      prove is_left_to(rank, description, branches)
       left_is_longer(rank, description, branches)
     }
   }
@@ -131,30 +126,20 @@ fn Search.refine(
   if description.size + 1 == @options.max_conditions { return }
 
   // Following the best first raises the leaders' scores early, which prunes more of the rest.
-  spec tried = branches
   branches.retain(branch => @is_promising(branch.node, progress.leaders))
   prove every rank: Rank {
     if @is_owed(rank, progress.leaders) and is_under(rank, description, candidates) {
       is_left_to(rank, description, branches)
     }
-  } by {
-    prove every branch in tried {
-      if @is_owed(rank, progress.leaders)
-          and is_shorter(description + [branch.condition], rank.description) {
-        @is_within(rank, branch.node)
-      }
-    } by {
-      @longer_is_within(rank, branch.node, description + [branch.condition])
-    }
   }
 
   branches.sort_by(branch => -@scoring.score(branch.node.counts))
   for at, branch in branches {
-    invariant @are_sound(progress.leaders)
     invariant every rank: Rank {
       if @is_owed(rank, progress.leaders) { @is_owed(rank, old progress.leaders) }
     }
 
+    // A branch settles all that has its condition, so the later ones needn't add that again.
     invariant every rank: Rank {
       if @is_owed(rank, progress.leaders) and is_under(rank, description, candidates) {
         is_left_to(rank, description, branches[at..])
@@ -172,7 +157,6 @@ fn Search.refine(
 
     if not @is_promising(branch.node, progress.leaders) { continue }
     narrower = cover.intersection(@covers[branch.condition])
-    proof @narrow_cover(cover, description, branch.condition, narrower)
     proof @later_branches_are_candidates(description, branches, at)
 
     // allow(deep-input): each level adds a condition, and the caller limits those.
@@ -221,7 +205,6 @@ fn Search.try_adding(
   added = @covers[candidate.condition]
 
   spec extended = description + [candidate.condition]
-  spec other = sibling_of(description, candidate.condition)
   proof @count_added(cover, description, candidate.condition)
   proof @extending_narrows(description, node, candidate)
 
@@ -246,10 +229,9 @@ fn Search.try_adding(
 
   score = @scoring.score(counts)
   prove score == @score_of(extended)
-  proof @only_one_rank(extended)
+  proof @longer_scores_more(extended)
   if score > to_beat and progress.leaders.could_admit(score) {
     longer = (description + [candidate.condition]).sorted()
-    prove is_ascending(longer) and is_subset(longer, extended) and is_subset(extended, longer)
     proof @listable_when_it_beats_shorter(extended, longer)
     if @beats_shorter(score, @everything, longer, description.size, proof_only([])) {
       prove @is_listable(Rank { score, description: longer })
@@ -286,7 +268,7 @@ fn Search.is_useless(self, without: Counts, narrowed: Counts) -> Bool {
 }
 
 // Says whether a score beats each description that narrows `base` by up to `room` of these
-// conditions.
+// conditions. `chosen` is the description that `base` covers.
 fn Search.beats_shorter(
   self,
   score: i128,

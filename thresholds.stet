@@ -60,7 +60,6 @@ fn ascending(values: [F64]) -> List<F64> {
     any kept in sorted { identical(kept, value) }
   } by {
     count_of_identical(unsorted, value)
-    count_of_identical(sorted, value)
   }
 
   sorted

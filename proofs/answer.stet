@@ -45,12 +45,6 @@ proof fn order_is_kept(index: Index, dataset: Dataset) {
       dataset.comes_before(a, b) == (i < j) and identical(a, b) == (i == j)
     }
   }
-
-  prove every a in index.conditions {
-    every b in index.conditions {
-      not (dataset.comes_before(a, b) and dataset.comes_before(b, a))
-    }
-  }
 }
 
 proof fn Search.side_is_kept(
@@ -105,8 +99,6 @@ proof fn shortness_is_kept(
   claim is_shorter(a, b) == best.is_made_from_fewer(shorter, longer)
 
   order_is_kept(index, dataset)
-  prove every at, position in a { b.has(position) == includes(longer, shorter[at]) }
-  prove every at, position in b { a.has(position) == includes(shorter, longer[at]) }
 }
 
 proof fn Search.beating_is_kept(
@@ -122,8 +114,6 @@ proof fn Search.beating_is_kept(
   claim @beats_all_shorter(positions) == best.beats_all_shorter(dataset, description, direction)
 
   @score_is_kept(index, dataset, positions, description)
-  unfold @beats_all_shorter(positions)
-  unfold best.beats_all_shorter(dataset, description, direction)
   prove every shorter: best.Description {
     if @beats_all_shorter(positions) and best.is_made_from_fewer(shorter.conditions, description) {
       best.score_of(dataset, shorter.conditions, direction) < @score_of(positions)
@@ -164,8 +154,6 @@ proof fn Search.qualifying_is_kept(
   @score_is_kept(index, dataset, rank.description, description)
   @beating_is_kept(index, dataset, rank.description, description)
   prove is_ascending(rank.description) == dataset.offers_in_order(description)
-  unfold @is_listable(rank)
-  unfold best.qualifies(dataset, description, @options)
 }
 
 proof fn Search.ranking_is_kept(
@@ -183,8 +171,6 @@ proof fn Search.ranking_is_kept(
 
   @score_is_kept(index, dataset, a.description, first)
   @score_is_kept(index, dataset, b.description, second)
-  unfold outranks(a, b)
-  unfold best.is_better(dataset, first, second, @options.direction)
   prove every at in 0..min(first.size, second.size) {
     if a.description[..at] == b.description[..at] and a.description[at] < b.description[at] {
       identical(first[..at], second[..at]) and dataset.comes_before(first[at], second[at])
@@ -196,14 +182,11 @@ proof fn Search.ranking_is_kept(
 proof fn Search.index_has_enough(self, index: Index, dataset: Dataset, description: [Condition]) {
   require @is_over(index, dataset), best.qualifies(dataset, description, @options)
   claim every condition in description { includes(index.conditions, condition) } by {
-    unfold best.qualifies(dataset, description, @options)
     count_implied(
       range_list(0, dataset.hits.total),
       record => dataset.fits(record, description),
       record => dataset.fits(record, [condition]),
     )
-
-    prove is_worth_trying(condition, dataset, @options.min_size)
   }
 }
 
@@ -222,9 +205,6 @@ proof fn Search.leaders_are_best(
   claim best.is_best_list(dataset, listed, @options)
 
   prove every at, leader in leaders.list { @is_rank_of(index, leader.rank(), listed[at]) }
-  prove every at, description in listed { best.qualifies(dataset, description, @options) } by {
-    @qualifying_is_kept(index, dataset, leaders.list[at].rank(), description)
-  }
 
   prove every j in 0..listed.size {
     every i in 0..j {
@@ -250,8 +230,6 @@ proof fn Search.leaders_are_best(
     spec positions = positions_of(index, other.conditions)
     spec rank = Rank { score: @score_of(positions), description: positions }
     @qualifying_is_kept(index, dataset, rank, other.conditions)
-    prove leaders.settles(rank)
-    unfold leaders.settles(rank)
     prove every at, leader in leaders.list {
       (if leader.rank() == rank { identical(listed[at], other.conditions) })
         and if outranks(leader.rank(), rank) {

@@ -7,7 +7,6 @@ proof fn scores_above_nothing(dataset: Dataset, description: [Condition], option
   claim score_of(dataset, description, options.direction) > 0
   claim 0 < dataset.count_fitting(description) < dataset.hits.total
 
-  unfold qualifies(dataset, description, options)
   unfold beats_all_shorter(dataset, description, options.direction)
   spec empty = Description { conditions: [] }
   spec records = range_list(0, dataset.hits.total)
@@ -15,7 +14,6 @@ proof fn scores_above_nothing(dataset: Dataset, description: [Condition], option
   prove dataset.count_fitting(empty.conditions) == dataset.hits.total
   prove dataset.count_fitting_hits(empty.conditions)
     == records.count(record => dataset.hits.picks(record))
-  prove score_of(dataset, empty.conditions, options.direction) == 0
   prove if dataset.count_fitting(description) == 0 { dataset.count_fitting_hits(description) == 0 }
   prove if dataset.count_fitting(description) == dataset.hits.total {
     dataset.count_fitting_hits(description) == dataset.count_fitting_hits(empty.conditions)
@@ -30,17 +28,6 @@ spec fn are_alike(a: [Condition], b: [Condition]) -> Bool {
 proof fn equal_offers_are_identical(dataset: Dataset, a: Condition, b: Condition) {
   require dataset.offers(a), dataset.offers(b), a == b
   claim identical(a, b)
-
-  if dataset.columns.get(a.feature) is some(column) {
-    prove column.has_ascending_cuts()
-    if column is :numbers(_, cuts) {
-      prove every i, low in cuts {
-        every j, high in cuts {
-          if low == high { i == j }
-        }
-      }
-    }
-  }
 }
 
 proof fn better_is_different(dataset: Dataset, a: [Condition], b: [Condition], options: Options) {
@@ -48,16 +35,11 @@ proof fn better_is_different(dataset: Dataset, a: [Condition], b: [Condition], o
   require is_better(dataset, a, b, options.direction)
   claim not are_alike(a, b)
 
-  unfold qualifies(dataset, a, options)
-  unfold qualifies(dataset, b, options)
   prove every at in 0..min(a.size, b.size) {
     if a[at] == b[at] { identical(a[at], b[at]) }
   } by {
     equal_offers_are_identical(dataset, a[at], b[at])
   }
-
-  prove if are_alike(a, b) { identical(a, b) }
-  unfold is_better(dataset, a, b, options.direction)
 }
 
 pub proof fn groups_are_real(dataset: Dataset, listed: [List<Condition>], options: Options) {

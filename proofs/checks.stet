@@ -23,7 +23,6 @@ proof fn only_whole_keeps_all(kept: Int, size: Int) {
     only_whole_keeps_all(kept / 2, size - 1)
     prove is_kept(kept, 0) == (kept % 2 == 1)
     prove every at in 1..size { is_kept(kept, at) == is_kept(kept / 2, at - 1) }
-    prove every at in 0..size - 1 { is_kept(kept, at + 1) == is_kept(kept / 2, at) }
   }
 }
 
@@ -77,7 +76,6 @@ proof fn keeping_fewer_scores_less(
 
   prove best.is_made_from_fewer(shorter.conditions, description)
   same_records_same_score(dataset, description, kept, shorter.conditions, direction)
-  unfold best.beats_all_shorter(dataset, description, direction)
 }
 
 pub proof fn qualifying_passes_checks(
@@ -89,7 +87,6 @@ pub proof fn qualifying_passes_checks(
   claim passes_checks(dataset, description, options.min_size, options.direction)
 
   spec whole = (1 << description.size) - 1
-  unfold best.qualifies(dataset, description, options)
   only_whole_keeps_all(whole, description.size)
   same_records_same_score(dataset, description, whole, description, options.direction)
   prove every kept in 0..whole {

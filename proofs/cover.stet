@@ -79,10 +79,7 @@ proof fn cover_counts_its_records(cover: Cover, dataset: Dataset, condition: Con
       + range_list(0, records_with(dataset, false).size).count(at => cover.misses.has(at))
     == dataset.count_fitting([condition])
 
-  unfold stands_for(cover, dataset, condition)
   sides_add_up(dataset, [condition])
   prove range_list(0, records_with(dataset, true).size).count(at => cover.hits.has(at))
     == count_on_side(dataset, true, [condition])
-  prove range_list(0, records_with(dataset, false).size).count(at => cover.misses.has(at))
-    == count_on_side(dataset, false, [condition])
 }

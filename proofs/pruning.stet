@@ -52,8 +52,6 @@ proof fn Search.narrowing(self, a: [Int], b: [Int], is_hit: Bool) {
     }
   }
 
-  unfold @count(a, is_hit)
-  unfold @count(b, is_hit)
   count_implied(
     @records(is_hit),
     record => @covers_record(b, is_hit, record),
@@ -83,21 +81,11 @@ proof fn Search.order_is_ignored(self, a: [Int], b: [Int]) {
 proof fn Search.empty_scores_nothing(self) {
   claim @are_counts_of(@scoring.overall, []) and @score_of([]) == 0
   claim @is_cover_of(@everything, [])
-
-  unfold @count([], true)
-  unfold @count([], false)
 }
 
 proof fn Search.listable_beats(self, rank: Rank, shorter: [Int]) {
   claim if @is_listable(rank) and is_shorter(shorter, rank.description) {
     @score_of(shorter) < rank.score
-  }
-
-  unfold @is_listable(rank)
-  unfold @beats_all_shorter(rank.description)
-  spec choice = Choice { conditions: shorter }
-  prove if @is_listable(rank) and is_shorter(choice.conditions, rank.description) {
-    @score_of(choice.conditions) < rank.score
   }
 }
 
@@ -108,7 +96,6 @@ proof fn Search.starts_at_root(self, root: Node, candidates: [Branch]) {
   claim every rank: Rank {
     if @is_listable(rank) { is_under(rank, [], candidates) }
   } by {
-    unfold @is_listable(rank)
     prove not is_subset(rank.description, [])
     prove every condition in rank.description { candidates[condition].condition == condition }
   }
@@ -116,11 +103,6 @@ proof fn Search.starts_at_root(self, root: Node, candidates: [Branch]) {
   claim @is_node_of(root, []) and @is_cover_of(@everything, [])
 
   @empty_scores_nothing()
-  prove every rank: Rank {
-    if @is_listable(rank) and is_shorter([], rank.description) { rank.score > 0 }
-  } by {
-    @listable_beats(rank, [])
-  }
 }
 
 proof fn Search.narrow_cover(
@@ -165,7 +147,6 @@ proof fn Search.longer_is_within(self, rank: Rank, node: Node, description: [Int
     @is_within(rank, node)
   }
 
-  unfold @is_node_of(node, description)
   @counts_fall(description, rank.description)
 }
 
@@ -202,12 +183,6 @@ proof fn Search.bound_holds(self, rank: Rank, counts: Counts) {
   claim @scoring.best_within(counts, @options.min_size) is some(bound) and rank.score <= bound
 
   unfold @is_listable(rank)
-  spec part = Counts {
-    hits: @count(rank.description, true),
-    misses: @count(rank.description, false),
-  }
-
-  prove @scoring.score(part) == rank.score
 }
 
 // If a condition removes no hits, or no misses, from a description, it removes none from a longer
@@ -230,8 +205,6 @@ proof fn Search.stays_idle(
 
   @narrowing(without, narrowed, is_hit)
   prove is_subset(without, rest), is_subset(rest, whole)
-  unfold @count(rest, is_hit)
-  unfold @count(whole, is_hit)
   if @count(without, is_hit) == @count(narrowed, is_hit) {
     count_same(
       @records(is_hit),
@@ -261,8 +234,9 @@ proof fn Search.useless_condition(
     @stays_idle(without, narrowed, condition, rank.description, false)
     prove is_shorter(rest, rank.description)
     @counts_fall(rest, rank.description)
+
+    // So the description scores at least as well without this condition.
     prove @score_of(rest) >= @score_of(rank.description)
-    @listable_beats(rank, rest)
   }
 }
 
@@ -294,7 +268,8 @@ proof fn Search.useless_is_never_listed(
   )
 }
 
-proof fn Search.only_one_rank(self, description: [Int]) {
+// What has all of a description's conditions is that description, or else has to score more.
+proof fn Search.longer_scores_more(self, description: [Int]) {
   claim every rank: Rank {
     if @is_listable(rank) and is_subset(description, rank.description) {
       if is_subset(rank.description, description) {
@@ -304,11 +279,11 @@ proof fn Search.only_one_rank(self, description: [Int]) {
       }
     }
   } by {
-    @listable_beats(rank, description)
     if is_subset(rank.description, description) { @order_is_ignored(description, rank.description) }
   }
 }
 
+// These two show that `beats` goes through all the shorter descriptions, and through no others.
 proof fn Search.beating_is_sound(
   self,
   score: Int,
@@ -322,8 +297,6 @@ proof fn Search.beating_is_sound(
   require conditions.count(condition => other.has(condition)) <= room
   decreases conditions.size
   claim @score_of(other) < score
-
-  prove conditions.size > 0, room > 0
 
   spec next = chosen + [conditions[0]]
   if not other.has(conditions[0]) {
@@ -366,8 +339,6 @@ proof fn Search.listable_when_it_beats_shorter(self, description: [Int], sorted:
       rank == own
     }
   } by {
-    unfold @is_listable(rank)
-    @order_is_ignored(description, rank.description)
     same_members_sorted(rank.description, sorted, (a, b) => a < b)
   }
 
@@ -400,8 +371,4 @@ proof fn Search.later_branches_are_candidates(
   spec longer = description + [branches[at].condition]
   claim @is_description(longer)
   claim every later in branches[at + 1..] { @is_candidate(later, longer) }
-
-  prove every later in branches {
-    sibling_of(longer, later.condition) == description + [later.condition]
-  }
 }
