@@ -14,9 +14,9 @@
 6. The order of my records doesn't change the answer.
 
 ## Other rules
-- A number with no more distinct values than bands is cut at every value but the lowest. Otherwise each edge goes to the nearest place where the value changes, so many equal values can leave fewer bands.
+- A number with no more distinct values than bands is cut at every value but the lowest. Otherwise each edge goes to the nearest place where the value changes, or the lower of two, so many equal values can leave fewer bands.
 - A chosen cut is the lowest value of its band, less any decimal places that make no difference to the records.
 - Infinities are ordinary numbers, and -0 is 0.
 - Names of features and categories are compared exactly. An empty name is a category, and isn't missing.
-- Among equal scores, the shorter description comes first, and then the one whose conditions come first in `conditions()`: features in the order they were added, cuts ascending, and categories by their bytes. A description's own conditions are in that order too.
+- Among equal scores, the shorter description comes first, and then the one whose conditions come first in `conditions()`: features in the order they were added, `>=` before `<` with cuts ascending, categories by their bytes, a flag before its `not`, and `is missing` last. A description's own conditions are in that order too.
 - Two descriptions that happen to cover the same records can both be listed. Their overlap shows it.

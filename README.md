@@ -52,10 +52,20 @@ A score isn't a test of significance. Among many descriptions, some will stand o
 On one core, a million records with 20 features took about 1 s and 330 MB where there was a clear cause, and 4 s on pure noise, where little can be pruned. Ten million took 20 s and 3 GB. Time grows exponentially with `max_conditions`, and the overlaps grow with the square of `top`.
 
 ## What's proved
-- **Counts.** Each group's size, hits and overlaps, and the report's totals, equal what filtering the study's records by the descriptions gives. Copying your records' values into the study is only tested.
-- **The bound.** No part of a group that meets the minimum size scores more than the bound that the search prunes by.
-- **The score** is positive exactly when the group's rate differs from the other records', in the direction that was asked for.
+- **The list is the best one.** A search returns what trying every description would: the `top` best of those that qualify, or all of them if there are fewer, best first and none twice. So skipping a branch never costs a group. A description qualifies if it combines from 1 to `max_conditions` of the study's `conditions()`, has at least `min_size` records, and scores better than every shorter description made from its conditions, including the empty one. best.stet says this in full, with the order of ties.
+- **Counts.** Each group's size, hits and overlaps, and the report's totals, equal what filtering the study by the descriptions gives. `matching` returns just the records that fit, in order, and fails only for a feature that's unknown or of another kind.
+- **The study has your values.** It holds exactly what your functions return for each record, and adding a feature leaves the others alone. Adding one fails only for a name that's taken or a NaN, and then changes nothing.
+- **A listed group differs** from the records outside it, in the direction that you asked for.
+- **The conditions.** `conditions()` has both sides of each cut and flag, each category, and `is missing` where a value is, once each and in order. `:at` gives exactly your cuts, and `:bands(n)` gives fewer than n.
 
-**Checked on every call:** no group is smaller than the minimum, and each scores better than every shorter description made from its conditions, including the empty one. It's proved that a report that breaks either rule is never returned. The search would panic instead.
+The report also tests each group's size and shorter descriptions as it runs, and would panic if one broke the rules. It's proved that those tests never fail.
 
-**Only tested:** that the search finds the best groups, in order, never fails those checks, and doesn't depend on the records' order. The tests compare it with trying every description. The choice of cuts, `excess`, `rate()`, `matching` and the printed text are only tested too, and test/large.stet searches a million records.
+**Where the proofs stop.** They're about calls that return, so they don't limit time or memory, or rule out every panic. They're about functions of yours that have no effects. They're checked for the record types that this package uses, and a claim of your own about a call has them checked for yours.
+
+**Only tested:**
+- Where `:bands(n)` puts its cuts, and so how many it makes. The list is proved to be the best for the cuts that were chosen.
+- That the order of the records doesn't change the answer.
+- `excess`, `rate()`, the printed text, the default arguments, and which `Problem` a call fails with.
+- That branches really are skipped. test/large.stet searches a million records.
+
+tests/model.tests and tests/cuts.tests compare the package with plain versions that share no code with it.
