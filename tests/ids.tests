@@ -1,6 +1,6 @@
 // Searches by features that have very many categories, such as a customer's id.
 import random
-import subgroups { Study }
+import subgroups { Direction, Study }
 
 data Order { customer: Int, is_late: Bool }
 
@@ -12,4 +12,29 @@ test "one customer isn't combined with another" {
   report = study.search(min_size: 5, direction: :lower)
   expect report.groups == study.search(min_size: 5, max_conditions: 1, direction: :lower).groups
   expect report.scored <= 2000
+}
+
+type IdFeatureCount = Int where 1 <= it <= 3
+
+// A record fits one description for each choice of features, so no more descriptions than that have
+// any records. The pairs of ids are far more.
+test "the work grows with the records, and not with the pairs of ids" (
+  seed: u32,
+  id_features: IdFeatureCount,
+  has_flag: Bool,
+  direction: Direction,
+) {
+  set_time_limit(120s)
+  var rng = random.new(seed)
+  rate = 0.3 + 0.4 * rng.float()
+  outcomes = List.filled_by(30_000, _ => rng.chance(rate))
+  var study = Study.new(outcomes, is_hit => is_hit)
+  for feature in 0..id_features {
+    id_count = rng.between(1500, 3000)
+    study.add_category("id{feature}", _ => "{rng.below(id_count)}")
+  }
+
+  if has_flag { study.add_flag("flag", _ => rng.chance(0.5)) }
+  report = study.search(min_size: rng.below(6), top: rng.between(10, 60), direction: direction)
+  expect report.scored <= outcomes.size << (id_features + Int(has_flag))
 }
