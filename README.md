@@ -49,7 +49,9 @@ A `Report` has the `size` and `hits` of all the records, how many descriptions w
 A score isn't a test of significance. Among many descriptions, some will stand out by chance, so try a finding on fresh records with `matching`.
 
 ## Speed
-On one core, a million records with 20 features took about 1 s and 330 MB where there was a clear cause, and 4 s on pure noise, where little can be pruned. Ten million took 20 s and 3 GB. Time grows exponentially with `max_conditions`, and the overlaps grow with the square of `top`.
+On one core, a million records with 20 features took about 1 s and 330 MB where there was a clear cause, and 4 s on pure noise, where little can be pruned. Ten million took 20 s and 3 GB. A million records with two kinds of id, each with 10,000 values, took 2 s on pure noise.
+
+Time grows exponentially with `max_conditions`, and the overlaps grow with the square of `top`. Fine bands are costly too: with three conditions, ten times the cuts can take a thousand times as long. One number in a million records took 0.3 s with `:bands(100)`, and 97 s with `:bands(1000)`.
 
 ## What's proved
 - **The list is the best one.** A search returns what trying every description would: the `top` best of those that qualify, or all of them if there are fewer, best first and none twice. So skipping a branch never costs a group. A description qualifies if it combines from 1 to `max_conditions` of the study's `conditions()`, has at least `min_size` records, and scores better than every shorter description made from its conditions, including the empty one. best.stet says this in full, with the order of ties.
@@ -66,6 +68,6 @@ The report also tests each group's size and shorter descriptions as it runs, and
 - Where `:bands(n)` puts its cuts, and so how many it makes. The list is proved to be the best for the cuts that were chosen.
 - That the order of the records doesn't change the answer.
 - `excess`, `rate()`, the printed text, the default arguments, and which `Problem` a call fails with.
-- That branches really are skipped. test/large.stet searches a million records.
+- That branches really are skipped. test/large.stet searches a million records, and test/ids.stet times a search by ids.
 
 tests/model.tests and tests/cuts.tests compare the package with plain versions that share no code with it.

@@ -5,7 +5,7 @@ part proofs/cover
 import ./column { Column }
 import ./condition { Condition, Test, accepts, includes }
 import ./dataset { Dataset }
-import ./members { Members, is_ascending, is_rare }
+import ./members { Members, either_list_counts, is_ascending, is_rare }
 import ./score { Counts }
 import ./selection { Selection }
 
@@ -30,6 +30,15 @@ pub fn Cover.intersection(self, other: Cover) -> Cover {
 
 pub fn Cover.count_shared(self, other: Cover) -> Counts {
   Counts { hits: @hits.count_shared(other.hits), misses: @misses.count_shared(other.misses) }
+}
+
+// Lists the records if there are few, with negative numbers for the misses.
+pub fn Cover.few_records(self) -> List<Int>? {
+  claim if result is some(records) { @is_listed_by(records) }
+
+  :sparse(hits) = @hits else return none
+  :sparse(misses) = @misses else return none
+  hits.map(hit => Int(hit)) + misses.map(miss => -1 - miss)
 }
 
 // The conditions that enough records meet, in the dataset's order, and the cover of each.

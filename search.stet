@@ -6,11 +6,13 @@ part proofs/search, proofs/pruning, proofs/answer
 import ./best
 import ./condition { Condition, includes }
 import ./cover {
-  Cover, Index, count_on_side, is_worth_trying, records_with, sides_add_up, stands_for,
+  Cover, Index, count_on_side, is_worth_trying, lists_share_as_covers_do, records_with,
+  sides_add_up, stands_for,
 }
 import ./dataset { Dataset }
 import ./leaders { Leader, Leaders, Rank, outranks }
 import ./members { is_ascending }
+import ./overlaps { Overlaps }
 import ./score { Counts, Direction, Scoring, exact_score }
 
 pub data Options { min_size: Size, top: Size, max_conditions: Size, direction: Direction }
@@ -134,6 +136,7 @@ fn Search.refine(
   }
 
   branches.sort_by(branch => -@scoring.score(branch.node.counts))
+  overlaps = Overlaps.of(branches.map(branch => @covers[branch.condition].few_records()))
   for at, branch in branches {
     invariant every rank: Rank {
       if @is_owed(rank, progress.leaders) { @is_owed(rank, old progress.leaders) }
@@ -158,16 +161,48 @@ fn Search.refine(
     if not @is_promising(branch.node, progress.leaders) { continue }
     narrower = cover.intersection(@covers[branch.condition])
     proof @later_branches_are_candidates(description, branches, at)
+    partners = @partners(narrower, branches, at, overlaps, proof_only(longer))
 
     // allow(deep-input): each level adds a condition, and the caller limits those.
-    @refine(
-      description + [branch.condition],
-      branch.node,
-      narrower,
-      branches[at + 1..],
-      edit progress,
-    )
+    @refine(description + [branch.condition], branch.node, narrower, partners, edit progress)
   }
+}
+
+// Returns the branches after this one that may leave enough of its cover's records. `chosen` is
+// the description that has that cover.
+fn Search.partners(
+  self,
+  cover: Cover,
+  branches: [Branch],
+  at: Size,
+  overlaps: Overlaps,
+  chosen: ProofOnly<List<Size>>,
+) -> List<Branch> {
+  proved require at < branches.size and branches.all_distinct(branch => branch.condition)
+  proved require @is_cover_of(cover, chosen) and @are_overlaps_of(overlaps, branches)
+  claim result.all_distinct(branch => branch.condition)
+  claim every branch in result { branches[at + 1..].has(branch) }
+  claim every rank: Rank {
+    if @is_listable(rank) and is_under(rank, chosen, branches[at + 1..]) {
+      is_under(rank, chosen, result)
+    }
+  }
+
+  records = cover.few_records() else return copy branches[at + 1..]
+  positions = overlaps.sharing(records, @options.min_size, at)
+  prove every rank: Rank {
+    every later in at + 1..branches.size {
+      if @is_listable(rank) and is_subset(chosen + [branches[later].condition], rank.description) {
+        positions.has(later)
+      }
+    }
+  } by {
+    if overlaps.sets[later] is some(own) {
+      @lists_share_enough(rank, chosen, cover, records, branches[later].condition, own)
+    }
+  }
+
+  positions.map(later => branches[later])
 }
 
 // Offers the longer description to the leaders. Returns none if nothing that has all its conditions

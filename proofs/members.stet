@@ -23,7 +23,7 @@ proof fn list_counts_as_set(list: [Size], total: Size, is_counted: fn(Int) -> Bo
   }
 }
 
-proof fn either_list_counts(a: Members, b: Members, total: Size) {
+pub proof fn either_list_counts(a: Members, b: Members, total: Size) {
   require a.is_out_of(total), b.is_out_of(total)
 
   spec shared = range_list(0, total).count(record => a.has(record) and b.has(record))

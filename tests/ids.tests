@@ -14,6 +14,19 @@ test "one customer isn't combined with another" {
   expect report.scored <= 2000
 }
 
+// Customers and products have eight orders each, and a pair of them has four or none. Half of each
+// pair's orders are late, except that one pair has three and its neighbors have one.
+test "a pair of ids is found if it has just enough records" {
+  late_counts = Map.of_pairs([(499, 1), (500, 3), (501, 1)])
+  orders = List.filled_by(8000, at => at)
+  var study = Study.new(orders, order => order % 4 < (late_counts.get(order / 4) else 2))
+  study.add_category("customer", order => "{order / 8}")
+  study.add_category("product", order => "{(order + 4) / 8}")
+  best = study.search(min_size: each(0, 4), top: 1).groups[0]
+  expect best.description() == `customer = "250" and product = "250"`
+  expect best.size == 4 and best.hits == 3
+}
+
 type IdFeatureCount = Int where 1 <= it <= 3
 
 // A record fits one description for each choice of features, so no more descriptions than that have
