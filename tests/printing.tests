@@ -1,5 +1,6 @@
 // A reader filters by the description that's printed, so it has to say what was counted.
-import subgroups { Study }
+import json
+import subgroups { Condition, Group, Report, Study, Test }
 
 test "a category with an invisible mark isn't printed as another category" {
   cities = ["Haifa", "Haifa", "Haifa\u{200f}"]
@@ -12,4 +13,108 @@ test "a flag's name isn't read as two conditions" {
   var study = Study.new([true, false], is_covered => not is_covered)
   study.add_flag("signed and insured", is_covered => is_covered)
   expect study.search(min_size: 1).groups[0].description() == `not "signed and insured"`
+}
+
+// Splits a description at each space that isn't inside quotes.
+fn words_of(description: Str) -> List<Text> {
+  var words: List<Text> = [""], is_quoted = false, is_escaped = false
+  for character in description.chars {
+    if character == ' ' and not is_quoted {
+      words.push("")
+      continue
+    }
+
+    words[words.size - 1].push_char(character)
+    if character == '"' and not is_escaped { is_quoted = not is_quoted }
+    is_escaped = is_quoted and character == '\\' and not is_escaped
+  }
+
+  words
+}
+
+fn read_name(words: [Text]) -> Text {
+  name = words.join(" ")
+  json.unquote(name) else name
+}
+
+fn read_test(operator: Str, value: Str) -> Test? {
+  match operator {
+    ">=" => :at_least(try value.to_float())
+    "<" => :below(try value.to_float())
+    "=" => :equals(try json.unquote(value))
+    "is" if value == "missing" => :is_missing
+    else => none
+  }
+}
+
+fn read_condition(words: [Text]) -> Condition {
+  if words.last_items(2) is [operator, value] and read_test(operator, value) is some(test) {
+    return Condition { feature: read_name(words[..words.size - 2]), test }
+  }
+
+  is_set = words.first() != "not"
+  Condition { feature: read_name(words[Int(not is_set)..]), test: :flag_is(is_set) }
+}
+
+fn expect_reads_back(conditions: [Condition]) {
+  group = Group { conditions, size: 987_654_321, hits: 0, excess: 0.0, shared: [] }
+  row = Report { size: 1, hits: 0, groups: [group], scored: 0 }.text().lines()[2]
+  printed = row.trim_prefix("1  ").cut_text("{group.size}").0.trim_end()
+  expect printed == group.description()
+  expect words_of(printed).split_where(word => word == "and").map(words => read_condition(words))
+    == conditions
+}
+
+fn every_kind(name: Str, category: Str) -> List<Condition> {
+  tests: List<Test> = [
+    :flag_is(false),
+    :at_least(1.0),
+    :below(1.0),
+    :equals(category),
+    :is_missing,
+    :flag_is(true),
+  ]
+  tests.map(test => Condition { feature: name, test })
+}
+
+test "a printed description reads back, whatever its names are" (name: Text, category: Text) {
+  expect_reads_back(every_kind(name, category))
+}
+
+const awkward_words: List<Text> = [
+  "a",
+  "",
+  "and",
+  "not",
+  "is",
+  "missing",
+  ">=",
+  "<",
+  "=",
+  "1",
+  `"a"`,
+  `"`,
+  `\`,
+]
+
+test "a printed description reads back where its names look like descriptions" {
+  for name in awkward_words {
+    expect_reads_back(every_kind(name, name))
+    for second in awkward_words {
+      expect_reads_back(every_kind("{name} {second}", name))
+      for third in awkward_words {
+        expect_reads_back(every_kind("{name} {second} {third}", name))
+      }
+    }
+  }
+}
+
+test "a printed description reads back with any character in it" {
+  set_time_limit(120s)
+  for code in 0..0x11_0000 {
+    character = Char.of(u32(code)) else continue
+    if code < 0x2100 or character.is_unsafe_to_print() {
+      expect_reads_back(every_kind("a{character}", "a{character}"))
+    }
+  }
 }
