@@ -20,3 +20,4 @@
 - Names of features and categories are compared exactly. An empty name is a category, and isn't missing.
 - Among equal scores, the shorter description comes first, and then the one whose conditions come first in `conditions()`: features in the order they were added, `>=` before `<` with cuts ascending, categories by their bytes, a flag before its `not`, and `is missing` last. A description's own conditions are in that order too.
 - Two descriptions that happen to cover the same records can both be listed. Their overlap shows it.
+- A category is printed as a JSON string, with control characters and direction marks escaped. So is a feature's name if it could be misread without quotes, as in `not "signed and insured"`.

@@ -47,15 +47,40 @@ pub spec fn includes(conditions: [Condition], wanted: Condition) -> Bool {
   any condition in conditions { identical(condition, wanted) }
 }
 
-// A cut is printed in full, so that filtering by the printed number finds the same records.
+// Filtering by what's printed has to find the same records, so a cut is printed in full, and no
+// name can be taken for another, or for part of the description.
 pub Condition is Shown {
   fn text(self) -> Text {
+    feature = if is_plain(@feature) { @feature } else { quoted(@feature) }
     match @test {
-      :at_least(cut) => "{@feature} >= {cut}"
-      :below(cut) => "{@feature} < {cut}"
-      :equals(name) => "{@feature} = {json.encode(name)}"
-      :flag_is(is_set) => if is_set { @feature } else { "not {@feature}" }
-      :is_missing => "{@feature} is missing"
+      :at_least(cut) => "{feature} >= {cut}"
+      :below(cut) => "{feature} < {cut}"
+      :equals(name) => "{feature} = {quoted(name)}"
+      :flag_is(is_set) => if is_set { feature } else { "not {feature}" }
+      :is_missing => "{feature} is missing"
     }
   }
+}
+
+// Says whether a feature's name is clear without quotes.
+fn is_plain(name: Str) -> Bool {
+  words = name.split(' ').list()
+  words[0] != "not"
+    and words.last_items(2) is not ["is", "missing"]
+    and not words.any(word => word is "" | "and" | "or" | "=" | "<" | ">=")
+    and not name.char_list().any(character => character == '"' or character.is_unsafe_to_print())
+}
+
+// Writes a JSON string. It also escapes the characters that a report's table would drop or replace.
+fn quoted(name: Str) -> Text {
+  var text = ""
+  for character in json.quote(name).chars {
+    if character.is_unsafe_to_print() {
+      for unit in "{character}".to_utf16() { text.add("\\u{Int(unit).hex(4)}") }
+    } else {
+      text.push_char(character)
+    }
+  }
+
+  text
 }

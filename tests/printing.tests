@@ -57,9 +57,9 @@ fn read_condition(words: [Text]) -> Condition {
 }
 
 fn expect_reads_back(conditions: [Condition]) {
-  group = Group { conditions, size: 987_654_321, hits: 0, excess: 0.0, shared: [] }
+  group = Group { conditions, size: 1, hits: 0, excess: 0.0, shared: [] }
   row = Report { size: 1, hits: 0, groups: [group], scored: 0 }.text().lines()[2]
-  printed = row.trim_prefix("1  ").cut_text("{group.size}").0.trim_end()
+  printed = row.trim_prefix("1  ").trim_suffix("     1     0  0.0%     0.0  -")
   expect printed == group.description()
   expect words_of(printed).split_where(word => word == "and").map(words => read_condition(words))
     == conditions
