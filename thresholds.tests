@@ -18,6 +18,10 @@ test "a cut has no needless decimal places" {
   expect edges(4, [0.27, 0.29, 1.0, 1.001]) == [0.29, 1.0, 1.001]
 }
 
+test "a very small cut has no needless decimal places" {
+  expect edges(4, [1.2345e-19, 2.3456e-19, 7.891e-17]) == [2e-19, 7e-17]
+}
+
 test "a feature with few values is cut at each, however rare" {
   expect edges(4, List.filled(97, 0.0) + [1.0, 2.0, 3.0]) == [1.0, 2.0, 3.0]
 }
