@@ -44,7 +44,7 @@ pub fn model_cuts(amounts: [Amount], band_count: Int) -> List<F64> {
   })
 }
 
-fn cuts_of(study: Study<Amount>) -> List<F64> {
+fn cuts_of<Record>(study: Study<Record>) -> List<F64> {
   study.conditions()
     .filter_map(condition => if condition.test is :at_least(cut) { some(cut) } else { none })
 }
@@ -79,4 +79,20 @@ test "the cut between two close amounts agrees with the model" {
     pair = [Amount.thousandths(i16(low)), Amount.thousandths(i16(low + gap))]
     expect chosen_cuts(pair, :bands(2)) == model_cuts(pair, 2)
   }
+}
+
+test "a cut drops its needless places however small the numbers are" (
+  digits: i32,
+  gap: u32,
+  scale: u8,
+) {
+  (high, low, places) = (Int(digits), Int(digits) - 1 - gap, Int(scale))
+  rounded = List.filled_by(places + 1, kept => {
+    F64.from_decimal(high.floor_div(10.pow(min(places - kept, 12))), -kept)
+  })
+
+  pair = [F64.from_decimal(low, -places), F64.from_decimal(high, -places)]
+  var study = Study.new(pair, _ => true)
+  study.add_number("x", number => number)
+  expect cuts_of(study) == rounded.filter(cut => cut > pair[0]).first_items(1)
 }
