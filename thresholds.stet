@@ -88,13 +88,12 @@ fn band_edges(sorted: [F64], count: BandCount) -> List<F64> {
 fn short_cut_between(low: F64, high: F64) -> F64 {
   claim if low < high { low < result <= high }
 
-  // A float has no more digits than this to drop.
-  for places in 0..16 {
-    scale = F64(10.pow(places))
-
-    // Taking the floor would be wrong, since 0.29 * 100 comes out just under 29.
-    closest = (high * scale).round()
-    cut = if closest / scale <= high { closest / scale } else { (closest - 1.0) / scale }
+  // Scaling the float would be wrong, since 0.29 * 100 comes out just under 29.
+  (digits, exponent) = high.decimal_digits() else return high
+  for places in 0..-exponent {
+    // There are at most 17 digits to drop.
+    kept = digits.floor_div(10.pow(min(-exponent - places, 17)))
+    cut = F64.from_decimal(kept, -places)
     if low < cut <= high { return cut }
   }
 
