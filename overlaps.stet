@@ -41,8 +41,6 @@ pub fn Overlaps.of(sets: [List<Int>?]) -> Overlaps {
 
   var unlisted = List<Size>(), entries = List<Entry>()
   for set, listed in sets {
-    invariant lists_the_nones(unlisted, sets[..set]) and has_entries_for(entries, sets[..set])
-
     if listed is some(records) {
       entries.append(records.map(record => Entry { record, set }))
     } else {

@@ -181,8 +181,6 @@ proof fn Search.bound_holds(self, rank: Rank, counts: Counts) {
   require @count(rank.description, true) <= counts.hits,
     @count(rank.description, false) <= counts.misses
   claim @scoring.best_within(counts, @options.min_size) is some(bound) and rank.score <= bound
-
-  unfold @is_listable(rank)
 }
 
 // If a condition removes no hits, or no misses, from a description, it removes none from a longer
@@ -373,7 +371,7 @@ proof fn Search.later_branches_are_candidates(
   claim every later in branches[at + 1..] { @is_candidate(later, longer) }
 }
 
-// What's listed scores more than nothing, so it has a record even if the minimum is 0.
+// A condition that shares too few records with a description can't be listed together with it.
 proof fn Search.lists_share_enough(
   self,
   rank: Rank,
@@ -392,6 +390,8 @@ proof fn Search.lists_share_enough(
   @count_added(cover, description, condition)
   lists_share_as_covers_do(cover, @covers[condition], records, added, @scoring.overall)
   @counts_fall(description + [condition], rank.description)
+
+  // What's listed beats the empty description, so it has a record even if the minimum is 0.
   @empty_scores_nothing()
   @listable_beats(rank, [])
   unfold @is_listable(rank)
