@@ -1,6 +1,6 @@
 // Searches by features that have very many categories, such as a customer's id.
 import random
-import subgroups { Direction, Study }
+import subgroups { Direction, Report, Study }
 
 data Order { customer: Int, is_late: Bool }
 
@@ -50,4 +50,27 @@ test "the work grows with the records, and not with the pairs of ids" (
   if has_flag { study.add_flag("flag", _ => rng.chance(0.5)) }
   report = study.search(min_size: rng.below(6), top: rng.between(10, 60), direction: direction)
   expect report.scored <= outcomes.size << (id_features + Int(has_flag))
+}
+
+data Sale { customer: Int, product: Int, is_late: Bool }
+
+fn search_sales(sales: [Sale], direction: Direction) -> Report {
+  var study = Study.new(sales, sale => sale.is_late)
+  study.add_category("customer", sale => "{sale.customer}")
+  study.add_category("product", sale => "{sale.product}")
+  study.search(min_size: 2, top: 30, direction: direction)
+}
+
+test "the order of the records doesn't matter among ids" {
+  direction = each(Direction.all)
+  var rng = random.new(1)
+  var sales = List.filled_by(6000, _ => {
+    customer = rng.below(600)
+    Sale { customer, product: customer + rng.below(2), is_late: rng.chance(0.5) }
+  })
+
+  before = search_sales(sales, direction)
+  expect before.groups.any(group => group.conditions.size == 2)
+  rng.shuffle(edit sales)
+  expect search_sales(sales, direction) == before
 }
