@@ -44,6 +44,8 @@ A *hit* is a record that has the outcome. A group's score is its *excess*: its s
 
 A feature's function may return none. That record then meets only `name is missing`, which is offered too. Adding a feature fails with a `Problem` if its name is taken, or if a value or a cut is NaN. `matching` fails if a condition's feature is unknown or of another kind.
 
+A search only tries the cuts that it's offered. `:bands(8)` doesn't set the top 1% apart, and gives a number that's nearly always 0 just one cut on each side of 0. If such values may matter, use `:at`.
+
 A `Report` has the `size` and `hits` of all the records, how many descriptions were `scored`, and the `groups`, best first. A `Group` has its `conditions`, `description()`, `size`, `hits`, `rate()` and `excess`, and `shared[i]` is how many records it shares with `groups[i]`. There may be fewer than `top` groups, since each has to differ from the rest, and to score better than every shorter description made from its conditions.
 
 A score isn't a test of significance. Among many descriptions, some will stand out by chance, so try a finding on fresh records with `matching`.
@@ -70,4 +72,4 @@ The report also tests each group's size and shorter descriptions as it runs, and
 - `excess`, `rate()`, the printed text, the default arguments, and which `Problem` a call fails with.
 - That branches really are skipped. test/large.stet searches a million records, and test/ids.stet times a search by ids.
 
-tests/model.tests and tests/cuts.tests compare the package with plain versions that share no code with it.
+tests/model.tests and tests/cuts.tests compare the package with plain versions that share no code with it, and tests/printing.tests reads each printed description back.
