@@ -58,7 +58,7 @@ fn search_sales(sales: [Sale], direction: Direction) -> Report {
   var study = Study.new(sales, sale => sale.is_late)
   study.add_category("customer", sale => "{sale.customer}")
   study.add_category("product", sale => "{sale.product}")
-  study.search(min_size: 2, top: 30, direction: direction)
+  study.search(min_size: 2, top: 100, direction: direction)
 }
 
 test "the order of the records doesn't matter among ids" {
