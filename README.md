@@ -35,7 +35,7 @@ A *hit* is a record that has the outcome. A group's score is its *excess*: its s
 | Call | What it does |
 |-|-|
 | `Study.new(records, is_hit)` | Starts a study of records of any type. |
-| `add_number(name, number_of, cuts: :bands(8))` | Offers `name >= cut` and `name < cut`, and two of those make a range. `:bands(n)` cuts the records into up to n bands of about equal size, and `:at([50.0, 150.0])` uses your own cuts. |
+| `add_number(name, number_of, cuts: :bands(8))` | Offers `name >= cut` and `name < cut`, and two of those make a range. `:bands(n)` cuts the records into n bands, or one for each value if there are fewer, and `:at([50.0, 150.0])` uses your own cuts. |
 | `add_category(name, category_of)` | Offers `name = "value"` for each value. Even ids will do. |
 | `add_flag(name, flag_of)` | Offers `name` and `not name`. |
 | `search(min_size, top: 10, max_conditions: 3, direction: :higher)` | Returns a `Report`. `:lower` looks for rates below the rest's, and `:either` for both. |
@@ -44,7 +44,7 @@ A *hit* is a record that has the outcome. A group's score is its *excess*: its s
 
 A feature's function may return none. That record then meets only `name is missing`, which is offered too. Adding a feature fails with a `Problem` if its name is taken, or if a value or a cut is NaN. `matching` fails if a condition's feature is unknown or of another kind.
 
-A search only tries the cuts that it's offered. `:bands(8)` doesn't set the top 1% apart, and gives a number that's nearly always 0 just one cut on each side of 0. If such values may matter, use `:at`.
+A search only tries the cuts that it's offered. Bands are of about equal size, so `:bands(8)` doesn't usually set the top 1% apart. If such values may matter, use `:at`. Equal values stay together, so where a number is nearly always 0, the other records share the bands that are left.
 
 A `Report` has the `size` and `hits` of all the records, how many descriptions were `scored`, and the `groups`, best first. A `Group` has its `conditions`, `description()`, `size`, `hits`, `rate()` and `excess`, and `shared[i]` is how many records it shares with `groups[i]`. There may be fewer than `top` groups, since each has to differ from the rest, and to score better than every shorter description made from its conditions.
 

@@ -5,7 +5,7 @@ import sorted/numbers
 pub type BandCount = Int where it >= 2
 
 pub type Cuts =
-  | bands(BandCount)  // At most this many bands, with about as many records in each.
+  | bands(BandCount)  // This many bands, or one for each value if there are fewer values.
   | at(List<F64>)     // Exactly these thresholds, in any order.
 
 pub spec fn are_ascending(cuts: [F64]) -> Bool {
@@ -65,8 +65,7 @@ fn ascending(values: [F64]) -> List<F64> {
   sorted
 }
 
-// A band can only start where the value changes. Each edge moves to the nearest such place, so a
-// feature that's nearly always 0 still gets a cut that sets the other records apart.
+// A band can only start where the value changes.
 fn band_edges(sorted: [F64], count: BandCount) -> List<F64> {
   claim result.size < count
   claim every cut in result { not cut.is_nan() }
@@ -76,11 +75,41 @@ fn band_edges(sorted: [F64], count: BandCount) -> List<F64> {
     if sorted[at - 1] < sorted[at] { starts.push(at) }
   }
 
-  if starts.size >= count {
-    starts = List.filled_by(count - 1, edge => nearest(starts, (edge + 1) * sorted.size / count))
+  if starts.size >= count { starts = band_starts(starts, sorted.size, count) }
+  starts.map(start => short_cut_between(sorted[start - 1], sorted[start]))
+}
+
+// The positions `from..to` of the sorted values.
+type Band { from: Int, to: Int }
+
+fn is_split_before(a: Band, b: Band) -> Bool { (a.from - a.to, a.from) < (b.from - b.to, b.from) }
+
+// Picks count - 1 of the places where the value changes.
+fn band_starts(changes: [Int], total: Size, count: BandCount) -> List<Int> {
+  // Each edge moves from its equal share to the nearest change, so a feature that's nearly always 0
+  // gets a cut that sets the other records apart. But several edges may move to the same one.
+  var starts =
+    Set.of(List.filled_by(count - 1, edge => nearest(changes, 2 * ((edge + 1) * total / count))))
+
+  edges = [0] + starts.keys().sorted() + [total]
+  var bands = Heap.of(
+    List.filled_by(edges.size - 1, at => Band { from: edges[at], to: edges[at + 1] }),
+    is_split_before,
+  )
+
+  while starts.size < count - 1 {
+    band = bands.pop(is_split_before) else panic("there are more values than bands")
+    middle = nearest(changes, band.from + band.to)
+
+    // If even the nearest change is outside the band, then the band holds a single value.
+    if band.from < middle < band.to {
+      starts.add(middle)
+      bands.push(Band { from: band.from, to: middle }, is_split_before)
+      bands.push(Band { from: middle, to: band.to }, is_split_before)
+    }
   }
 
-  starts.map(start => short_cut_between(sorted[start - 1], sorted[start]))
+  starts.keys().sorted()
 }
 
 // Drops as many decimal places from `high` as it can while staying above `low`. That splits the
@@ -100,10 +129,13 @@ fn short_cut_between(low: F64, high: F64) -> F64 {
   high
 }
 
-fn nearest(ascending_starts: [Int], ideal: Int) -> Int {
-  claim ascending_starts.has(result)
+// Of two that are as near, it returns the lower. The ideal is doubled, since the middle of a band
+// may be half way between two positions.
+fn nearest(changes: [Int], twice_ideal: Int) -> Int {
+  claim changes.has(result)
 
-  next = ascending_starts.partition_point(start => start < ideal)
-  neighbors = ascending_starts[max(next - 1, 0)..].first_items(2)
-  neighbors.min_by(start => (start - ideal).abs()) else panic("the values aren't all the same")
+  next = changes.partition_point(change => 2 * change < twice_ideal)
+  neighbors = changes[max(next - 1, 0)..].first_items(2)
+  neighbors.min_by(change => (2 * change - twice_ideal).abs())
+    else panic("the values aren't all the same")
 }

@@ -27,17 +27,26 @@ test "a feature with few values is cut at each, however rare" {
 }
 
 test "a feature that's nearly always 0 is cut on both sides of 0" {
-  expect edges(4, counting(-5, 0) + List.filled(990, 0.0) + counting(1, 6)) == [0.0, 1.0]
+  expect edges(4, counting(-5, 0) + List.filled(990, 0.0) + counting(1, 6)) == [-3.0, 0.0, 1.0]
+}
+
+test "a band with an odd number of records is split nearest to its true middle" {
+  // The parts can have 1 and 4 records, or 3 and 2.
+  expect edges(3, List.filled(20, 0.0) + [1.0, 2.0, 2.0, 3.0, 3.0]) == [1.0, 3.0]
 }
 
 test "the two zeros are one value" {
   expect edges(4, [-1.0, -0.0, 0.0]).map(cut => cut.bits()) == [0]
 }
 
-test "every band has records, and there aren't too many bands" (values: List<i8>, extra: u8) {
+test "every band has records, and there are as many bands as there can be" (
+  values: List<i8>,
+  extra: u8,
+) {
   count = 2 + Int(extra) % 8
   cuts = edges(count, values.map(value => F64(value)))
-  expect cuts.size < count and cuts.is_sorted() and cuts.is_empty() == (Set.of(values).size < 2)
+  expect cuts.size == max(min(count, Set.of(values).size) - 1, 0)
+  expect cuts.is_sorted() and Set.of(cuts.map(cut => cut.bits())).size == cuts.size
   for cut in cuts {
     expect values.any(value => F64(value) == cut) and values.any(value => F64(value) < cut)
   }

@@ -37,10 +37,30 @@ pub fn model_cuts(amounts: [Amount], band_count: Int) -> List<F64> {
     })
   }
 
-  Set.of(lowest_of_bands).keys().map(lowest => {
+  lowest_of_bands = Set.of(lowest_of_bands).keys().sorted()
+  while lowest_of_bands.size + 1 < band_count {
+    added = next_split(values, lowest_of_bands) else break
+    lowest_of_bands = (lowest_of_bands + [added]).sorted()
+  }
+
+  lowest_of_bands.map(lowest => {
     rounded = [1000, 100, 10, 1].map(step => lowest.floor_div(step) * step)
     cut = rounded.first_where(cut => not values.any(value => cut <= value < lowest)) else lowest
     if cut == endless { F64.infinity() } else { F64(cut) / 1000.0 }
+  })
+}
+
+// Returns the lowest value of the band that one more split would make.
+fn next_split(values: [Int], lowest_of_bands: [Int]) -> Int? {
+  bands = List.filled_by(lowest_of_bands.size + 1, at => {
+    values.filter(value => lowest_of_bands.count(lowest => lowest <= value) == at).sorted()
+  })
+
+  mixed = bands.filter(band => band.first() != band.last())
+  largest = try mixed.max_by(band => band.size)
+  places = largest.filter(value => value != largest[0])
+  places.min_by(place => {
+    (largest.count(value => value < place) - largest.count(value => value >= place)).abs()
   })
 }
 
@@ -65,6 +85,67 @@ test "a number gets eight bands unless the caller says otherwise" {
   expect chosen_cuts(up_to_24, :bands(3)) == [8.0, 16.0]
   expect chosen_cuts(up_to_24, :bands(23)).size == 22
   expect chosen_cuts(up_to_24, :bands(each(24, 1000))).size == 23
+}
+
+fn counting(from: Int, through: Int) -> List<Int> {
+  List.filled_by(through + 1 - from, at => from + at)
+}
+
+fn cuts_of_whole(numbers: [Int], band_count: BandCount, missing_count: Size = 0) -> List<F64> {
+  records = numbers.map(number => some(F64(number))) + List<F64?>.filled(missing_count, none)
+  var study = Study.new(records, _ => true)
+  study.add_number("x", record => record, cuts: :bands(band_count))
+  cuts_of(study)
+}
+
+const refunds: List<Int> = List.filled(900, 0) + counting(1, 100)
+
+test "a number that's mostly its lowest value gets all its bands" {
+  expect cuts_of_whole(refunds, 4) == [1.0, 26.0, 51.0]
+  expect cuts_of_whole(refunds, 5) == [1.0, 26.0, 51.0, 76.0]
+  expect cuts_of_whole(refunds, 8) == [1.0, 13.0, 26.0, 38.0, 51.0, 63.0, 76.0]
+}
+
+test "a fault in the largest refunds is found" {
+  var study = Study.new(refunds, refund => refund >= 76)
+  study.add_number("refund", refund => F64(refund), cuts: :bands(5))
+  best = study.search(min_size: 10).groups[0]
+  expect best.description() == "refund >= 76" and best.size == 25 and best.hits == 25
+}
+
+test "a number that's mostly its highest value gets all its bands" {
+  expect cuts_of_whole(List.filled(900, 100) + counting(0, 99), 5) == [25.0, 50.0, 75.0, 100.0]
+}
+
+test "both sides of a common value are split, and missing values play no part" {
+  balances = List.filled(900, 0) + counting(-40, -1) + counting(1, 60)
+  expect cuts_of_whole(balances, 5, missing_count: 500) == [-20.0, 0.0, 1.0, 31.0]
+}
+
+test "nothing is split if there are enough bands, or each holds one value" {
+  expect cuts_of_whole(counting(1, 100), 4) == [26.0, 51.0, 76.0]
+  expect cuts_of_whole([0, 0, 0, 5, 7], 8) == [5.0, 7.0]
+}
+
+test "the cuts agree with the model for every mix of five rare and common values" {
+  band_count = each(2, 3, 4)
+  for mix in 0..1024 {
+    amounts = counting(0, 4).flat_map(at => {
+      List.filled([1, 2, 3, 20][(mix >> (2 * at)) & 3], Amount.thousandths(i16(1234 * at)))
+    })
+
+    expect chosen_cuts(amounts, :bands(band_count)) == model_cuts(amounts, band_count)
+  }
+}
+
+test "the cuts agree with the model where most records have one value" (
+  amounts: List<Amount>,
+  common: Amount,
+  extra: u8,
+) {
+  band_count = BandCount(2 + Int(extra) % 30)
+  all = amounts + up_to_24 + List.filled(200, common)
+  expect chosen_cuts(all, :bands(band_count)) == model_cuts(all, band_count)
 }
 
 test "the cuts agree with the model" (amounts: List<Amount>, repeats: List<u8>, extra: u8) {
