@@ -14,7 +14,10 @@ pub fn Group.rate(self) -> F64 { F64(@hits) / F64(@size) }
 pub Report is Shown {
   fn text(self) -> Text {
     if @size == 0 { return "There are no records." }
-    heading = "{@size.with_noun("record", "records")}, {@hits.with_noun("hit", "hits")} ({percent(@hits, @size)})"
+    var places = places_needed(@hits, @size)
+    for group in @groups { places = max(places, places_needed(group.hits, group.size)) }
+
+    heading = "{@size.with_noun("record", "records")}, {@hits.with_noun("hit", "hits")} ({percent(@hits, @size, places)})"
     if @groups.is_empty() { return "{heading}\nNo group stands out." }
 
     var rows: List<List<Text>> = [["#", "description", "size", "hits", "rate", "excess", "overlap"]]
@@ -24,7 +27,7 @@ pub Report is Shown {
         group.description(),
         "{group.size}",
         "{group.hits}",
-        percent(group.hits, group.size),
+        percent(group.hits, group.size, places),
         group.excess.to_fixed(1),
         largest_overlap(group, at),
       ])
@@ -42,4 +45,24 @@ fn largest_overlap(group: Group, better_count: Size) -> Text {
   "{group.shared[other]} in #{other + 1}"
 }
 
-fn percent(part: Size, whole: Size) -> Text { "{(100.0 * F64(part) / F64(whole)).to_fixed(1)}%" }
+// Returns how many decimal places show two digits of a percentage's distance from 0% or 100%. It
+// works in whole numbers, since a float could put exactly 0.1% on the wrong side.
+fn places_needed(part: Size, whole: Size) -> Int {
+  var places = 1, distance = 100 * min(part, whole - part)
+  while 0 < distance < whole {
+    distance *= 10
+    places += 1
+  }
+
+  places
+}
+
+fn percent(part: Size, whole: Size, places: Int) -> Text {
+  // A float near 100 is only good for 13 places, so beyond that it could hide a miss.
+  scale = 10.pow(places)
+  if places > 13 and part.mul_div(100 * scale, whole, :half_up) is some(units) {
+    return "{units / scale}.{(units % scale).zero_pad(places)}%"
+  }
+
+  "{(100.0 * F64(part) / F64(whole)).to_fixed(places)}%"
+}
