@@ -1,4 +1,4 @@
-// How a report prints its rates.
+// How a report prints its rates and excesses.
 import subgroups { Direction, Group, Report, Study }
 
 data Counts { size: Size, hits: Size }
@@ -49,6 +49,15 @@ test "the rows have the places that the heading needs" {
     "#  description  size  hits     rate  excess  overlap",
     "1  abroad          9     9  100.00%     8.9  -",
     "2  not abroad    991     0    0.00%    -8.9  -",
+  ]
+}
+
+test "a group that does better prints a negative excess" {
+  all = Counts { size: 1000, hits: 100 }
+  expect printed_search(all, Counts { size: 200, hits: 1 }, :lower) == [
+    "1,000 records, 100 hits (10.00%)",
+    "#  description  size  hits   rate  excess  overlap",
+    "1  abroad        200     1  0.50%   -19.0  -",
   ]
 }
 
