@@ -48,8 +48,15 @@ fn largest_overlap(group: Group, better_count: Size) -> Text {
 // Returns how many decimal places show two digits of a percentage's distance from 0% or 100%. It
 // works in whole numbers, since a float could put exactly 0.1% on the wrong side.
 fn places_needed(part: Size, whole: Size) -> Int {
+  // The last place is at most a tenth of the distance, and no fewer places would do.
+  spec nearer = min(part, whole - part)
+  claim result >= 1 and if nearer > 0 { nearer * 10.power(result + 1) >= whole }
+  claim result == 1 or 0 < nearer * 10.power(result) < whole
+
   var places = 1, distance = 100 * min(part, whole - part)
   while 0 < distance < whole {
+    invariant places >= 1 and distance == nearer * 10.power(places + 1)
+
     distance *= 10
     places += 1
   }
