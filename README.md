@@ -60,16 +60,18 @@ Time grows exponentially with `max_conditions`, and the overlaps grow with the s
 - **Counts.** Each group's size, hits and overlaps, and the report's totals, equal what filtering the study by the descriptions gives. `matching` returns just the records that fit, in order, and fails only for a feature that's unknown or of another kind.
 - **The study has your values.** It holds exactly what your functions return for each record, and adding a feature leaves the others alone. Adding one fails only for a name that's taken or a NaN, and then changes nothing.
 - **A listed group differs** from the records outside it, in the direction that you asked for.
-- **The conditions.** `conditions()` has both sides of each cut and flag, each category, and `is missing` where a value is, once each and in order. `:at` gives exactly your cuts, and `:bands(n)` gives fewer than n.
+- **The conditions.** `conditions()` has both sides of each cut and flag, each category, and `is missing` where a value is, once each and in order. `:at` gives exactly your cuts.
+- **All the bands.** `:bands(n)` gives n bands, or one for each distinct value if there are fewer, and no band is empty.
 
 The report also tests each group's size and shorter descriptions as it runs, and would panic if one broke the rules. It's proved that those tests never fail.
 
 **Where the proofs stop.** They're about calls that return, so they don't limit time or memory, or rule out every panic. They're about functions of yours that have no effects. They're checked for the record types that this package uses, and a claim of your own about a call has them checked for yours.
 
 **Only tested:**
-- Where `:bands(n)` puts its cuts, and so how many it makes. The list is proved to be the best for the cuts that were chosen.
+- Where `:bands(n)` puts its cuts, and so how even the bands are. The list is proved to be the best for the cuts that were chosen.
 - That the order of the records doesn't change the answer.
 - `excess`, `rate()`, the printed text, the default arguments, and which `Problem` a call fails with.
-- That branches really are skipped. test/large.stet searches a million records, and test/ids.stet times a search by ids.
+- That a printed rate reads as 0% only if there are no hits, and as 100% only if there are no misses. How many places one rate needs is proved, but taking the most for a report and printing them are only tested.
+- That branches really are skipped. test/large.stet searches a million records, test/ids.stet times a search by ids, and test/bands.stet times the choice of many bands.
 
 tests/model.tests and tests/cuts.tests compare the package with plain versions that share no code with it, and tests/printing.tests reads each printed description back.

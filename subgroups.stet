@@ -57,7 +57,8 @@ pub fn Study.add_number(edit self, name: Str, number_of: fn(Record) -> F64?, cut
   }
 
   claim if succeeds {
-    @dataset.columns.get(name) is some(:numbers(_, chosen)) and thresholds.obeys(chosen, cuts)
+    @dataset.columns.get(name) is some(:numbers(_, chosen))
+      and thresholds.obeys(chosen, cuts, @records.map(record => number_of(record)))
   }
 
   numbers = @records.map(record => number_of(record))
