@@ -184,9 +184,6 @@ fn add_band(edit bands: Heap<Band>, from: Int, to: Int) {
     if from < place < to or is_inside_one(place, (old bands).items()) {
       is_inside_one(place, bands.items())
     }
-  } by {
-    order_of_bands_is_ignored(place, bands.items(), (old bands).items() + [Band { from, to }])
-    one_more_band(place, (old bands).items(), Band { from, to })
   }
 
   bands.push(Band { from, to }, is_split_before)
@@ -198,9 +195,6 @@ fn take_largest(edit bands: Heap<Band>) -> Band {
     if is_inside_one(place, (old bands).items()) {
       result.from < place < result.to or is_inside_one(place, bands.items())
     }
-  } by {
-    order_of_bands_is_ignored(place, bands.items() + [result], (old bands).items())
-    one_more_band(place, bands.items(), result)
   }
 
   bands.pop(is_split_before) else panic("there's a band left")

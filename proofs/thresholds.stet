@@ -13,12 +13,8 @@ spec fn is_inside_one(place: Int, bands: [Band]) -> Bool {
   any band in bands { band.from < place < band.to }
 }
 
+// A heap reorders its bands. The prover applies this lemma by itself.
 proof fn order_of_bands_is_ignored(place: Int, a: [Band], b: [Band]) {
   about is_permutation(a, b), is_inside_one(place, b)
   claim if is_permutation(a, b) { is_inside_one(place, a) == is_inside_one(place, b) }
-}
-
-proof fn one_more_band(place: Int, bands: [Band], band: Band) {
-  claim is_inside_one(place, bands + [band])
-    == (is_inside_one(place, bands) or band.from < place < band.to)
 }
