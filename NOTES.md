@@ -4,14 +4,17 @@
 None.
 
 ## What must always hold
-1. Every count that I'm shown, overlaps included, is what I get by filtering my records by that description.
+1. Every count that I'm shown, overlaps included, is what I get by filtering my records by that description. In a breakdown that's a row's `fits`, and its size and hits leave out what earlier rows took.
 2. No group is smaller than my minimum.
 3. A longer description is listed only if it scores better than each shorter one made from its conditions.
 4. Skipping branches never costs me a group: I get the list that trying every description would give, best first.
 5. A listed group really does differ from the rest, in the direction that I asked about.
-6. The order of my records doesn't change the answer.
+6. The order of my records doesn't change the answer, apart from their positions.
 7. A number gets as many bands as I asked for, or one for each distinct value if it has fewer, and no band is empty.
 8. A printed rate reads as 0% only if there are no hits, and as 100% only if there are no misses.
+9. In a breakdown, every record is in exactly one row, the first whose description it fits, so the rows' sizes and hits add up to the heading's.
+10. Each cause that a breakdown finds is the best one for the records that were left, and takes at least my minimum. Rules 2 to 5 go by those records, and don't apply to my known descriptions or to the last row.
+11. A found cause has at least the least strength. Exactly that much is enough, and rounding never decides.
 
 ## Other rules
 - A number with no more distinct values than bands is cut at every value but the lowest. Otherwise each edge starts at an equal share of the records, rounded down, and goes to the nearest place where the value changes, or the lower of two. Records whose value is missing play no part.
@@ -21,5 +24,10 @@ None.
 - Names of features and categories are compared exactly. An empty name is a category, and isn't missing.
 - Among equal scores, the shorter description comes first, and then the one whose conditions come first in `conditions()`: features in the order they were added, `>=` before `<` with cuts ascending, categories by their bytes, a flag before its `not`, and `is missing` last. A description's own conditions are in that order too.
 - Two descriptions that happen to cover the same records can both be listed. Their overlap shows it.
-- All the rates of a printed report, the heading's too, have the most decimal places that any of them needs. That goes by a rate's exact distance from 0% or 100%, whichever is nearer: one place for 1% or more, two down to exactly 0.1%, three down to exactly 0.01%, and so on. Exactly 0% or 100% needs one.
+- All the rates of a printed report or breakdown, the heading's too, have the most decimal places that any of them needs. That goes by a rate's exact distance from 0% or 100%, whichever is nearer: one place for 1% or more, two down to exactly 0.1%, three down to exactly 0.01%, and so on. Exactly 0% or 100% needs one.
 - A category is printed as a JSON string, with control characters and direction marks escaped. So is a feature's name if it could be misread without quotes, as in `not "signed and insured"`.
+- A known description is kept and printed as it was given, with its conditions in my order. It may have cuts and categories that the study doesn't offer. As in `matching`, no record meets a cut that's NaN.
+- If several known descriptions are refused, the failure is about the first. They're checked even if no records are left for them, or the study has none.
+- A row that took nothing has the extra 0, unless the last row took nothing too.
+- An extra that's just below 0 prints as `-0.0`, as a report's excess does.
+- In a printed breakdown, a study with no records is just `There are no records.`, whatever is known. Otherwise the table is always there, known and found rows are numbered together, and what a row lacks is `-`.
