@@ -10,6 +10,7 @@ pub type Problem =
   | cut_is_not_a_number(Text)
   | unknown_feature(Text)
   | wrong_kind_of_test(Condition)
+  | empty_description(position: Size)
 
 pub Problem is Shown {
   fn text(self) -> Text {
@@ -20,6 +21,7 @@ pub Problem is Shown {
       :cut_is_not_a_number(name) => "a cut for {name} is NaN"
       :unknown_feature(name) => "there's no feature named {name}"
       :wrong_kind_of_test(condition) => "{condition} is a test for another kind of feature"
+      :empty_description(position) => "the known description at {position} has no conditions"
     }
   }
 }

@@ -3,6 +3,7 @@
 pub module
 
 import ./best
+import ./breakdown
 import ./column { Categories }
 import ./condition { flag_value, includes, is_named, number_value }
 import ./dataset { Dataset }
@@ -20,6 +21,8 @@ pub type Cuts = thresholds.Cuts
 pub type Direction = score.Direction
 pub type Group = report.Group
 pub type Report = report.Report
+pub type Row = breakdown.Row
+pub type Breakdown = breakdown.Breakdown
 pub type Problem = dataset.Problem
 
 // Some records, their outcomes and the features to test. It borrows the records.
@@ -137,6 +140,16 @@ pub fn Study.search(
   }
 
   report.build(@dataset, found.descriptions, min_size, direction, found.scored)
+}
+
+// Puts each record in the first row whose description it fits. The known descriptions come first,
+// and the last row is everything else.
+pub fn Study.breakdown(self, known: [List<Condition>] = []) -> Breakdown fails Problem {
+  if known.find_where(conditions => conditions.is_empty()) is some(at) {
+    fail Problem.empty_description(at)
+  }
+
+  breakdown.build(@dataset, known)
 }
 
 // Returns the conditions that a search combines.
