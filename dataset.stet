@@ -47,6 +47,13 @@ pub fn Dataset.add(edit self, name: Str, take column: Column) {
   @columns[name] = column
 }
 
+// Returns a dataset of just these records. Its features keep their order, cuts and categories.
+pub fn Dataset.gather(self, records: [Size]) -> Dataset {
+  var columns = Map<Text, Column>()
+  for name, column in @columns { columns[name] = column.gather(records) }
+  Dataset { hits: Selection.of(records.size, at => @hits.has(records[at])), columns }
+}
+
 pub spec fn Dataset.extends(self, earlier: Dataset) -> Bool {
   identical(@hits, earlier.hits) and every name, column in earlier.columns {
     @columns.get(name) is some(kept)

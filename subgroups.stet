@@ -4,6 +4,7 @@ pub module
 
 import ./best
 import ./breakdown
+import ./cause { Criteria }
 import ./column { Categories }
 import ./condition { flag_value, includes, is_named, number_value }
 import ./dataset { Dataset }
@@ -142,14 +143,20 @@ pub fn Study.search(
   report.build(@dataset, found.descriptions, min_size, direction, found.scored)
 }
 
-// Puts each record in the first row whose description it fits. The known descriptions come first,
-// and the last row is everything else.
-pub fn Study.breakdown(self, known: [List<Condition>] = []) -> Breakdown fails Problem {
-  if known.find_where(conditions => conditions.is_empty()) is some(at) {
-    fail Problem.empty_description(at)
-  }
-
-  breakdown.build(@dataset, known)
+// Lists separate causes, with each record in the first row whose description it fits. The known
+// descriptions come first, and the last row is everything else. Each row between them is the best
+// group among the records that were left, and takes about as long to find as a search does.
+pub fn Study.breakdown(
+  self,
+  min_size: Size,
+  max_causes: Size = 10,
+  max_conditions: Size = 3,
+  direction: Direction = :higher,
+  min_strength: Size = 5,
+  known: [List<Condition>] = [],
+) -> Breakdown fails Problem {
+  criteria = Criteria { min_size, max_conditions, direction, min_strength }
+  breakdown.build(@dataset, known, max_causes, criteria)
 }
 
 // Returns the conditions that a search combines.

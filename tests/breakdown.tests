@@ -26,7 +26,7 @@ fn flag(feature: Str, is_set: Bool = true) -> Condition {
 fn sizes(breakdown: Breakdown) -> List<Size> { breakdown.rows.map(row => row.size) }
 
 test "a row takes what fits it and no earlier row took" {
-  breakdown = study_of(orders).breakdown(known: [[flag("weekend")], [flag("prepaid")]])
+  breakdown = study_of(orders).breakdown(20, known: [[flag("weekend")], [flag("prepaid")]])
   expect breakdown.size == 1000 and breakdown.hits == 164
   expect sizes(breakdown) == [200, 100, 700]
   expect breakdown.rows.map(row => row.hits) == [110, 40, 14]
@@ -43,23 +43,24 @@ test "known descriptions are listed even if they take nothing, or everything" {
     [flag("weekend"), flag("prepaid")],
     [flag("weekend", false)],
   ]
-  breakdown = study_of(orders).breakdown(known: known)
+  breakdown = study_of(orders).breakdown(20, known: known)
   expect sizes(breakdown) == [200, 0, 800, 0]
   expect breakdown.rows.map(row => row.fits) == [200, 40, 800, none]
   expect breakdown.rows.map(row => row.rate()) == [0.55, none, 0.0675, none]
-  expect breakdown.rows.all(row => row.extra is none)
+  expect breakdown.rows.all(row => row.extra is none) and not breakdown.has_more
 }
 
 test "a row that took nothing has no rate, and no extra hits" {
-  breakdown = study_of(orders).breakdown(known: [[flag("weekend")], [flag("weekend")]])
+  breakdown = study_of(orders).breakdown(20, known: [[flag("weekend")], [flag("weekend")]])
   expect breakdown.rows[1].rate() is none and breakdown.rows[1].extra == 0.0
 }
 
 test "a known description has to be one that the study can test" {
   // It's checked even if there are no records for it to take.
   study = study_of(orders[..each(0, 1000)])
-  expect study.breakdown(known: [[flag("abroad")]]) fails :unknown_feature("abroad")
-  expect study.breakdown(known: [[flag("weekend")], []]) fails :empty_description(1)
+  expect study.breakdown(20, known: [[flag("abroad")]]) fails :unknown_feature("abroad")
+  expect study.breakdown(20, known: [[flag("weekend")], []]) fails :empty_description(1)
+  expect study.breakdown(20, known: [[flag("abroad")], []]) fails :unknown_feature("abroad")
 
   number = Condition { feature: "prepaid", test: :below(1.0) }
   known: List<List<Condition>> = [
@@ -67,5 +68,104 @@ test "a known description has to be one that the study can test" {
     [flag("weekend", false)],
     [flag("prepaid"), number],
   ]
-  expect study.breakdown(known: known) fails :wrong_kind_of_test(_)
+  expect study.breakdown(20, known: known) fails :wrong_kind_of_test(_)
+}
+
+// Gives each row's description, size, hits, extra and strength.
+fn summary(breakdown: Breakdown) -> List<Text> {
+  breakdown.rows.map(row => {
+    description = row.conditions.map(condition => condition.text()).join(" and ")
+    figures = [row.extra, row.strength].map(figure => figure?.to_fixed(1) else "-")
+    "{description}: {row.size} {row.hits} {figures.join(" ")}"
+  })
+}
+
+test "each cause is found among the records that are left" {
+  (min_size, max_causes) = each((20, 10), (20, 2), (100, 10))
+  breakdown = study_of(orders).breakdown(min_size, max_causes)
+  expect summary(breakdown)
+    == ["weekend: 200 110 106.0 13.2", "prepaid: 100 40 38.0 9.4", ": 700 14 - -"]
+  expect breakdown.rows[1].positions == List.filled_by(100, at => Size(200 + at))
+  expect not breakdown.has_more
+}
+
+test "it says whether one more cause would have been listed" {
+  limited = study_of(orders).breakdown(20, max_causes: 1)
+  expect summary(limited) == ["weekend: 200 110 96.5 13.2", ": 800 54 - -"] and limited.has_more
+
+  // Only 100 of the 140 prepaid orders are left.
+  finished = study_of(orders).breakdown(101, max_causes: each(1, 10))
+  expect finished.rows == limited.rows and not finished.has_more
+}
+
+test "a cause of lower rates has a negative extra and a positive strength" {
+  swapped = orders.map(order => Order { ..order, is_hit: not order.is_hit })
+  expect summary(study_of(swapped).breakdown(20, direction: :lower))
+    == ["weekend: 200 90 -106.0 13.2", "prepaid: 100 60 -38.0 9.4", ": 700 686 - -"]
+}
+
+test "known descriptions come first, and don't count as found causes" {
+  study = study_of(orders)
+  breakdown = study.breakdown(20, max_causes: each(1, 10), known: [[flag("prepaid")]])
+  expect summary(breakdown)
+    == ["prepaid: 140 70 67.2 -", "weekend: 160 80 76.8 13.7", ": 700 14 - -"]
+  expect breakdown.rows.map(row => row.fits) == [140, 200, none] and not breakdown.has_more
+
+  none_found = study.breakdown(20, max_causes: 0, known: [[flag("prepaid")]])
+  expect summary(none_found) == ["prepaid: 140 70 54.7 -", ": 860 94 - -"] and none_found.has_more
+}
+
+// Of 100 records, 50 are hits and 45 are abroad.
+fn study_of_abroad(records: [Int], hits_abroad: Size) -> Study<Int> {
+  var study = Study.new(records, at => at < hits_abroad or at >= 50 + hits_abroad)
+  study.add_flag("abroad", at => at < 45)
+  study
+}
+
+test "exactly the least strength is enough" {
+  records = List.filled_by(100, at => at)
+  enough = study_of_abroad(records, 35).breakdown(20)
+  expect summary(enough) == ["abroad: 45 35 22.7 5.0", ": 55 15 - -"]
+  expect enough.rows[0].strength == 5.0
+
+  weaker = study_of_abroad(records, 34)
+  dropped = weaker.breakdown(20, max_causes: each(0, 10))
+  expect summary(dropped) == [": 100 50 - -"] and not dropped.has_more
+  expect summary(weaker.breakdown(20, min_strength: 4)) == ["abroad: 45 34 20.9 4.6", ": 55 16 - -"]
+}
+
+test "cuts aren't chosen again" {
+  amounts = List.filled_by(1000, at => at + 1)
+  var study = Study.new(amounts, amount => amount <= 100 or amount >= 751)
+  study.add_number("amount", amount => F64(amount), cuts: :bands(4))
+  expect summary(study.breakdown(20))
+    == ["amount >= 751: 250 250 250.0 21.5", "amount < 251: 250 100 100.0 14.3", ": 500 0 - -"]
+}
+
+test "the README's first orders have one cause" {
+  numbers = List.filled_by(700, n => n)
+  var study = Study.new(numbers, n => (n % 4 >= 2 and n % 7 >= 5) or n % 25 == 0)
+  study.add_number("amount", n => F64(n % 4 * 50))
+  study.add_flag("weekend", n => n % 7 >= 5)
+  study.add_category("region", n => ["north", "south", "west"][n % 3])
+  breakdown = study.breakdown(20)
+  expect summary(breakdown) == ["amount >= 100 and weekend: 100 100 96.0 16.3", ": 600 24 - -"]
+  expect not breakdown.has_more
+}
+
+test "by default it finds ten causes of up to three conditions" {
+  records = List.filled_by(8000, at => at)
+  var by_bits = Study.new(records, at => at % 16 == 15)
+  for bit in 0..4 { by_bits.add_flag("b{bit}", at => ((at >> bit) & 1) == 1) }
+  expect by_bits.breakdown(20).rows[0].conditions.size == 3
+
+  var by_shop = Study.new(records, at => at % 40 < 12)
+  by_shop.add_category("shop", at => "{at % 40}")
+  expect sizes(by_shop.breakdown(20)) == List.filled(10, Size(200)) + [6000]
+}
+
+test "the largest limits mean no limit" {
+  study = study_of(orders)
+  expect study.breakdown(0, max_causes: 1 << 56, max_conditions: 1 << 56) == study.breakdown(20)
+  expect sizes(study.breakdown(0, min_strength: 1 << 56)) == [1000]
 }
