@@ -1,5 +1,7 @@
 // Shares the records out among separate causes, so that each record counts once.
 
+part breakdown_text
+
 import ./cause { Criteria }
 import ./condition { Condition }
 import ./dataset { Dataset, Problem }
@@ -29,11 +31,6 @@ pub data Breakdown {
   rows: List<Row>,
   // Says whether allowing one more cause would have listed one.
   has_more: Bool,
-}
-
-// The share of the row's records that are hits, or none if it took nothing.
-pub fn Row.rate(self) -> F64? {
-  if @size == 0 { none } else { F64(@hits) / F64(@size) }
 }
 
 pub fn build(

@@ -74,9 +74,8 @@ test "a known description has to be one that the study can test" {
 // Gives each row's description, size, hits, extra and strength.
 fn summary(breakdown: Breakdown) -> List<Text> {
   breakdown.rows.map(row => {
-    description = row.conditions.map(condition => condition.text()).join(" and ")
     figures = [row.extra, row.strength].map(figure => figure?.to_fixed(1) else "-")
-    "{description}: {row.size} {row.hits} {figures.join(" ")}"
+    "{row.description()}: {row.size} {row.hits} {figures.join(" ")}"
   })
 }
 
@@ -84,14 +83,15 @@ test "each cause is found among the records that are left" {
   (min_size, max_causes) = each((20, 10), (20, 2), (100, 10))
   breakdown = study_of(orders).breakdown(min_size, max_causes)
   expect summary(breakdown)
-    == ["weekend: 200 110 106.0 13.2", "prepaid: 100 40 38.0 9.4", ": 700 14 - -"]
+    == ["weekend: 200 110 106.0 13.2", "prepaid: 100 40 38.0 9.4", "everything else: 700 14 - -"]
   expect breakdown.rows[1].positions == List.filled_by(100, at => Size(200 + at))
   expect not breakdown.has_more
 }
 
 test "it says whether one more cause would have been listed" {
   limited = study_of(orders).breakdown(20, max_causes: 1)
-  expect summary(limited) == ["weekend: 200 110 96.5 13.2", ": 800 54 - -"] and limited.has_more
+  expect summary(limited) == ["weekend: 200 110 96.5 13.2", "everything else: 800 54 - -"]
+    and limited.has_more
 
   // Only 100 of the 140 prepaid orders are left.
   finished = study_of(orders).breakdown(101, max_causes: each(1, 10))
@@ -101,18 +101,19 @@ test "it says whether one more cause would have been listed" {
 test "a cause of lower rates has a negative extra and a positive strength" {
   swapped = orders.map(order => Order { ..order, is_hit: not order.is_hit })
   expect summary(study_of(swapped).breakdown(20, direction: :lower))
-    == ["weekend: 200 90 -106.0 13.2", "prepaid: 100 60 -38.0 9.4", ": 700 686 - -"]
+    == ["weekend: 200 90 -106.0 13.2", "prepaid: 100 60 -38.0 9.4", "everything else: 700 686 - -"]
 }
 
 test "known descriptions come first, and don't count as found causes" {
   study = study_of(orders)
   breakdown = study.breakdown(20, max_causes: each(1, 10), known: [[flag("prepaid")]])
   expect summary(breakdown)
-    == ["prepaid: 140 70 67.2 -", "weekend: 160 80 76.8 13.7", ": 700 14 - -"]
+    == ["prepaid: 140 70 67.2 -", "weekend: 160 80 76.8 13.7", "everything else: 700 14 - -"]
   expect breakdown.rows.map(row => row.fits) == [140, 200, none] and not breakdown.has_more
 
   none_found = study.breakdown(20, max_causes: 0, known: [[flag("prepaid")]])
-  expect summary(none_found) == ["prepaid: 140 70 54.7 -", ": 860 94 - -"] and none_found.has_more
+  expect summary(none_found) == ["prepaid: 140 70 54.7 -", "everything else: 860 94 - -"]
+    and none_found.has_more
 }
 
 // Of 100 records, 50 are hits and 45 are abroad.
@@ -125,21 +126,25 @@ fn study_of_abroad(records: [Int], hits_abroad: Size) -> Study<Int> {
 test "exactly the least strength is enough" {
   records = List.filled_by(100, at => at)
   enough = study_of_abroad(records, 35).breakdown(20)
-  expect summary(enough) == ["abroad: 45 35 22.7 5.0", ": 55 15 - -"]
+  expect summary(enough) == ["abroad: 45 35 22.7 5.0", "everything else: 55 15 - -"]
   expect enough.rows[0].strength == 5.0
 
   weaker = study_of_abroad(records, 34)
   dropped = weaker.breakdown(20, max_causes: each(0, 10))
-  expect summary(dropped) == [": 100 50 - -"] and not dropped.has_more
-  expect summary(weaker.breakdown(20, min_strength: 4)) == ["abroad: 45 34 20.9 4.6", ": 55 16 - -"]
+  expect summary(dropped) == ["everything else: 100 50 - -"] and not dropped.has_more
+  expect summary(weaker.breakdown(20, min_strength: 4))
+    == ["abroad: 45 34 20.9 4.6", "everything else: 55 16 - -"]
 }
 
 test "cuts aren't chosen again" {
   amounts = List.filled_by(1000, at => at + 1)
   var study = Study.new(amounts, amount => amount <= 100 or amount >= 751)
   study.add_number("amount", amount => F64(amount), cuts: :bands(4))
-  expect summary(study.breakdown(20))
-    == ["amount >= 751: 250 250 250.0 21.5", "amount < 251: 250 100 100.0 14.3", ": 500 0 - -"]
+  expect summary(study.breakdown(20)) == [
+    "amount >= 751: 250 250 250.0 21.5",
+    "amount < 251: 250 100 100.0 14.3",
+    "everything else: 500 0 - -",
+  ]
 }
 
 test "the README's first orders have one cause" {
@@ -149,7 +154,8 @@ test "the README's first orders have one cause" {
   study.add_flag("weekend", n => n % 7 >= 5)
   study.add_category("region", n => ["north", "south", "west"][n % 3])
   breakdown = study.breakdown(20)
-  expect summary(breakdown) == ["amount >= 100 and weekend: 100 100 96.0 16.3", ": 600 24 - -"]
+  expect summary(breakdown)
+    == ["amount >= 100 and weekend: 100 100 96.0 16.3", "everything else: 600 24 - -"]
   expect not breakdown.has_more
 }
 
@@ -168,4 +174,75 @@ test "the largest limits mean no limit" {
   study = study_of(orders)
   expect study.breakdown(0, max_causes: 1 << 56, max_conditions: 1 << 56) == study.breakdown(20)
   expect sizes(study.breakdown(0, min_strength: 1 << 56)) == [1000]
+}
+
+test "a breakdown prints as a table" {
+  (min_size, max_causes) = each((20, 10), (20, 2), (100, 10))
+  expect study_of(orders).breakdown(min_size, max_causes).text() == """
+    1,000 records, 164 hits (16.4%)
+    #  description      fits  size  hits   rate  extra  strength
+    1  weekend           200   200   110  55.0%  106.0      13.2
+    2  prepaid           140   100    40  40.0%   38.0       9.4
+    -  everything else     -   700    14   2.0%      -         -
+    Nothing else stands out.
+    """
+}
+
+test "a known row prints as known, and the last line says if causes are left" {
+  expect study_of(orders).breakdown(20, max_causes: 0, known: [[flag("prepaid")]]).text() == """
+    1,000 records, 164 hits (16.4%)
+    #  description      fits  size  hits   rate  extra  strength
+    1  prepaid           140   140    70  50.0%   54.7     known
+    -  everything else     -   860    94  10.9%      -         -
+    More causes are left.
+    """
+}
+
+test "what a row lacks prints as a dash" {
+  known: List<List<Condition>> = [
+    [flag("weekend")],
+    [flag("weekend"), flag("prepaid")],
+    [flag("weekend", false)],
+  ]
+  expect study_of(orders).breakdown(20, known: known).text() == """
+    1,000 records, 164 hits (16.4%)
+    #  description          fits  size  hits   rate  extra  strength
+    1  weekend               200   200   110  55.0%      -     known
+    2  weekend and prepaid    40     0     0      -      -     known
+    3  not weekend           800   800    54   6.8%      -     known
+    -  everything else         -     0     0      -      -         -
+    Nothing else stands out.
+    """
+}
+
+test "every rate has the places that the rarest one needs, even if that's the last row's" {
+  records = batch(100, 50, true, false) + batch(4000, 1, false, false)
+  expect study_of(records).breakdown(20).text() == """
+    4,100 records, 51 hits (1.244%)
+    #  description      fits  size  hits     rate  extra  strength
+    1  weekend           100   100    50  50.000%   50.0      13.7
+    -  everything else     -  4000     1   0.025%      -         -
+    Nothing else stands out.
+    """
+}
+
+test "the rows have the places that the heading needs, and an extra keeps its sign" {
+  records = batch(991, 0, true, false) + batch(9, 9, false, false)
+  expect study_of(records).breakdown(20, direction: :lower).text() == """
+    1,000 records, 9 hits (0.90%)
+    #  description      fits  size  hits     rate   extra  strength
+    1  weekend           991   991     0    0.00%  -991.0       6.0
+    -  everything else     -     9     9  100.00%       -         -
+    Nothing else stands out.
+    """
+}
+
+test "a study with no causes prints its last row, unless it has no records" {
+  expect study_of([]).breakdown(0, known: [[flag("weekend")]]).text() == "There are no records."
+  expect study_of(orders[..1]).breakdown(0, min_strength: 0).text() == """
+    1 record, 1 hit (100.0%)
+    #  description      fits  size  hits    rate  extra  strength
+    -  everything else     -     1     1  100.0%      -         -
+    Nothing else stands out.
+    """
 }
