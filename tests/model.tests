@@ -4,11 +4,11 @@ import random
 import subgroups { BandCount, Condition, Direction, Group, Report, Study, Test }
 import ./cuts { Amount, model_cuts }
 
-type Few = Int where 0 <= it <= 3
+pub type Few = Int where 0 <= it <= 3
 
-data Case { x: Amount?, kind: Text?, a: Bool?, b: Bool, c: Bool, is_hit: Bool }
+pub data Case { x: Amount?, kind: Text?, a: Bool?, b: Bool, c: Bool, is_hit: Bool }
 
-data Query {
+pub data Query {
   min_size: Int,
   top: Int,
   max_conditions: Int,
@@ -16,7 +16,7 @@ data Query {
   band_count: BandCount = 8,
 }
 
-fn study_of(cases: [Case], band_count: BandCount) -> Study<Case> {
+pub fn study_of(cases: [Case], band_count: BandCount) -> Study<Case> {
   var study = Study.new(cases, case => case.is_hit)
   study.add_number("x", case => case.x.map(x => x.number()), cuts: :bands(band_count))
   study.add_category("kind", case => case.kind)
@@ -26,7 +26,7 @@ fn study_of(cases: [Case], band_count: BandCount) -> Study<Case> {
   study
 }
 
-fn model_conditions(cases: [Case], band_count: Int) -> List<Condition> {
+pub fn model_conditions(cases: [Case], band_count: Int) -> List<Condition> {
   cuts = model_cuts(cases.filter_map(case => case.x), band_count)
   of_x = cuts.map(cut => Test.at_least(cut)) + cuts.map(cut => Test.below(cut))
   kinds = Set.of(cases.filter_map(case => case.kind)).keys().sorted()
@@ -59,13 +59,13 @@ fn meets(case: Case, condition: Condition) -> Bool {
   }
 }
 
-fn fitting(cases: [Case], description: [Condition]) -> List<Size> {
+pub fn fitting(cases: [Case], description: [Condition]) -> List<Size> {
   List
     .filled_by(cases.size, at => Size(at))
     .filter(at => description.all(condition => meets(cases[at], condition)))
 }
 
-fn hits_in(cases: [Case], group: [Size]) -> Int { group.count(at => cases[at].is_hit) }
+pub fn hits_in(cases: [Case], group: [Size]) -> Int { group.count(at => cases[at].is_hit) }
 
 // This is size * (hits / size - all hits / all cases), times the number of cases.
 fn scaled_excess(cases: [Case], group: [Size]) -> Int {
@@ -82,7 +82,7 @@ fn choices(items: [Int], most: Int) -> List<List<Int>> {
   all
 }
 
-fn model_groups(cases: [Case], conditions: [Condition], query: Query) -> List<Group> {
+pub fn model_groups(cases: [Case], conditions: [Condition], query: Query) -> List<Group> {
   var scores = Map<List<Int>, Int>()
   for choice in choices(List.filled_by(conditions.size, at => at), query.max_conditions) {
     group = fitting(cases, choice.map(at => conditions[at]))
@@ -140,7 +140,7 @@ fn expect_model_agrees(cases: [Case], query: Query) -> Report {
 const similar_names: List<Text> = ["a", " a", "A", ""]
 
 // The outcome depends on up to four features together, so that long descriptions get listed.
-fn random_cases(edit rng: random.Rng, count: Int) -> List<Case> {
+pub fn random_cases(edit rng: random.Rng, count: Int) -> List<Case> {
   depth = rng.between(0, 4)
   inside = rng.float()
   outside = if rng.chance(0.5) { 1.0 - inside } else { inside * inside * inside }
@@ -220,7 +220,7 @@ test "a search agrees with the model where some categories are rare" {
 }
 
 // Gives x many values, with ties and infinities, and makes one range of them mostly hits.
-fn spread_out(edit cases: List<Case>, edit rng: random.Rng) {
+pub fn spread_out(edit cases: List<Case>, edit rng: random.Rng) {
   (step, from) = ([7, 250, 1000][rng.below(3)], rng.between(-20, 16))
   odd_ones: List<Amount> = [:minus_infinity, :minus_zero, :thousandths(0)]
   for edit case in cases {
