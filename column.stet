@@ -69,6 +69,7 @@ pub fn Column.size(self) -> Size {
 pub fn Column.gather(self, records: [Size]) -> Column {
   claim result.size() == records.size
   claim every at, record in records { identical(result.value(at), @value(record)) }
+  claim result.is_gathered_from(self, records)
 
   match self {
     :numbers(numbers, cuts) => :numbers(records.map(record => numbers[record]), cuts)
@@ -76,6 +77,16 @@ pub fn Column.gather(self, records: [Size]) -> Column {
       :categories(Categories { names, codes: records.map(record => codes[record]) })
     :flags(flags) => :flags(records.map(record => flags[record]))
   }
+}
+
+// It offers the same tests as the whole, but for `is missing` if these records all have values.
+pub spec fn Column.is_gathered_from(self, whole: Column, records: [Int]) -> Bool {
+  @size() == records.size
+    and (every at, record in records {
+      0 <= record < whole.size() and identical(@value(at), whole.value(record))
+    })
+    and @has_ascending_cuts() == whole.has_ascending_cuts()
+    and every test: Test { test is :is_missing or @offers(test) == whole.offers(test) }
 }
 
 pub spec fn Column.has_ascending_cuts(self) -> Bool {

@@ -49,9 +49,33 @@ pub fn Dataset.add(edit self, name: Str, take column: Column) {
 
 // Returns a dataset of just these records. Its features keep their order, cuts and categories.
 pub fn Dataset.gather(self, records: [Size]) -> Dataset {
+  proved require every record in records { record < @hits.total }
+  claim result.is_gathered_from(self, records)
+
   var columns = Map<Text, Column>()
-  for name, column in @columns { columns[name] = column.gather(records) }
+  for name, column in @columns {
+    invariant columns.size == @columns.size - _rest.size()
+    invariant every at, entry in columns.entry_list() {
+      entry.key == @columns.entry_list()[at].key
+        and entry.value.is_gathered_from(@columns.entry_list()[at].value, records)
+    }
+
+    columns[name] = column.gather(records)
+  }
+
   Dataset { hits: Selection.of(records.size, at => @hits.has(records[at])), columns }
+}
+
+pub spec fn Dataset.is_gathered_from(self, whole: Dataset, records: [Int]) -> Bool {
+  @hits.total == records.size
+    and (every at, record in records { @hits.picks(at) == whole.hits.picks(record) })
+    and (every condition: Condition {
+      (if @offers(condition) { whole.offers(condition) }) and every at, record in records {
+        @meets(at, condition) == whole.meets(record, condition)
+          and if whole.offers(condition) and whole.meets(record, condition) { @offers(condition) }
+      }
+    })
+    and every feature: Text { @place_of(feature) == whole.place_of(feature) }
 }
 
 pub spec fn Dataset.extends(self, earlier: Dataset) -> Bool {

@@ -1,0 +1,103 @@
+// Says what the next cause has to be. It's best.stet's rule for the first group, with every count
+// taken among the records that are left, and with the whole dataset's conditions and their order.
+// Only claims use it.
+
+part proofs/best_cause
+
+import ./best { Description, is_made_from_fewer }
+import ./cause { Criteria }
+import ./condition { Condition }
+import ./dataset { Dataset }
+import ./score { Direction, exact_score }
+import ./search { Options }
+import ./strength
+
+pub spec fn size_among(dataset: Dataset, left: [Int], description: [Condition]) -> Int {
+  left.count(record => dataset.fits(record, description))
+}
+
+pub spec fn hits_among(dataset: Dataset, left: [Int], description: [Condition]) -> Int {
+  left.count(record => dataset.fits(record, description) and dataset.hits.picks(record))
+}
+
+spec fn score_among(
+  dataset: Dataset,
+  left: [Int],
+  description: [Condition],
+  direction: Direction,
+) -> Int {
+  exact_score(
+    size_among(dataset, left, description),
+    hits_among(dataset, left, description),
+    left.size,
+    left.count(record => dataset.hits.picks(record)),
+    direction,
+  )
+}
+
+spec fn qualifies(
+  dataset: Dataset,
+  left: [Int],
+  description: [Condition],
+  criteria: Criteria,
+) -> Bool {
+  opaque
+  dataset.offers_in_order(description)
+    and 1 <= description.size <= criteria.max_conditions
+    and size_among(dataset, left, description) >= criteria.min_size
+    and every shorter: Description {
+      if is_made_from_fewer(shorter.conditions, description) {
+        score_among(dataset, left, shorter.conditions, criteria.direction)
+          < score_among(dataset, left, description, criteria.direction)
+      }
+    }
+}
+
+spec fn is_better(
+  dataset: Dataset,
+  left: [Int],
+  a: [Condition],
+  b: [Condition],
+  direction: Direction,
+) -> Bool {
+  opaque
+  score_a = score_among(dataset, left, a, direction)
+  score_b = score_among(dataset, left, b, direction)
+  if score_a != score_b { return score_a > score_b }
+  if a.size != b.size { return a.size < b.size }
+  any at in 0..a.size {
+    identical(a[..at], b[..at]) and dataset.comes_before(a[at], b[at])
+  }
+}
+
+pub spec fn is_strong(dataset: Dataset, left: [Int], description: [Condition], least: Int) -> Bool {
+  opaque
+  hits = left.count(record => dataset.hits.picks(record))
+  strength.reaches(score_among(dataset, left, description, :either), hits, left.size - hits, least)
+}
+
+pub spec fn is_next_cause(
+  dataset: Dataset,
+  left: [Int],
+  description: [Condition],
+  criteria: Criteria,
+) -> Bool {
+  opaque
+  qualifies(dataset, left, description, criteria)
+    and is_strong(dataset, left, description, criteria.min_strength)
+    and every other: Description {
+      if qualifies(dataset, left, other.conditions, criteria) {
+        identical(description, other.conditions)
+          or is_better(dataset, left, description, other.conditions, criteria.direction)
+      }
+    }
+}
+
+// Says whether any description at all, the best or not, both qualifies and is strong enough.
+pub spec fn has_cause(dataset: Dataset, left: [Int], criteria: Criteria) -> Bool {
+  opaque
+  any description: Description {
+    qualifies(dataset, left, description.conditions, criteria)
+      and is_strong(dataset, left, description.conditions, criteria.min_strength)
+  }
+}

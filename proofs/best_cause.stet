@@ -1,0 +1,203 @@
+// Why the first group of a dataset that has only the records that are left is the next cause.
+
+part of best_cause
+
+proof fn count_gathered(left: [Int], of_position: fn(Int) -> Bool, of_record: fn(Int) -> Bool) {
+  require every at, record in left { of_position(at) == of_record(record) }
+  decreases left.size
+  claim range_list(0, left.size).count(of_position) == left.count(of_record)
+
+  if left.size > 0 {
+    count_gathered(left[..left.size - 1], of_position, of_record)
+  }
+}
+
+pub proof fn counts_are_kept(
+  remainder: Dataset,
+  dataset: Dataset,
+  left: [Int],
+  description: [Condition],
+) {
+  require remainder.is_gathered_from(dataset, left)
+  claim remainder.count_fitting(description) == size_among(dataset, left, description)
+  claim remainder.count_fitting_hits(description) == hits_among(dataset, left, description)
+  claim range_list(0, remainder.hits.total).count(at => remainder.hits.picks(at))
+    == left.count(record => dataset.hits.picks(record))
+
+  prove every at, record in left {
+    remainder.fits(at, description) == dataset.fits(record, description)
+  }
+
+  count_gathered(
+    left,
+    at => remainder.fits(at, description),
+    record => dataset.fits(record, description),
+  )
+  count_gathered(
+    left,
+    at => remainder.fits(at, description) and remainder.hits.picks(at),
+    record => dataset.fits(record, description) and dataset.hits.picks(record),
+  )
+  count_gathered(left, at => remainder.hits.picks(at), record => dataset.hits.picks(record))
+}
+
+proof fn score_is_kept(
+  remainder: Dataset,
+  dataset: Dataset,
+  left: [Int],
+  description: [Condition],
+  direction: Direction,
+) {
+  require remainder.is_gathered_from(dataset, left)
+  claim best.score_of(remainder, description, direction)
+    == score_among(dataset, left, description, direction)
+
+  counts_are_kept(remainder, dataset, left, description)
+}
+
+proof fn scores_above_nothing(
+  dataset: Dataset,
+  left: [Int],
+  description: [Condition],
+  criteria: Criteria,
+) {
+  require qualifies(dataset, left, description, criteria)
+  claim score_among(dataset, left, description, criteria.direction) > 0
+  claim size_among(dataset, left, description) > 0
+
+  spec empty = Description { conditions: [] }
+  prove is_made_from_fewer(empty.conditions, description)
+  prove size_among(dataset, left, empty.conditions) == left.size
+  prove hits_among(dataset, left, empty.conditions)
+    == left.count(record => dataset.hits.picks(record))
+  prove if size_among(dataset, left, description) == 0 {
+    hits_among(dataset, left, description) == 0
+  }
+}
+
+pub spec fn are_options_for(options: Options, criteria: Criteria) -> Bool {
+  options.top == 1
+    and options.min_size == criteria.min_size
+    and options.max_conditions == criteria.max_conditions
+    and options.direction == criteria.direction
+}
+
+// The remainder may not offer `is missing`, but only if no record that's left meets it.
+proof fn qualifying_is_kept(
+  remainder: Dataset,
+  dataset: Dataset,
+  left: [Int],
+  description: [Condition],
+  criteria: Criteria,
+  options: Options,
+) {
+  require remainder.is_gathered_from(dataset, left), are_options_for(options, criteria)
+  claim best.qualifies(remainder, description, options)
+    == qualifies(dataset, left, description, criteria)
+
+  counts_are_kept(remainder, dataset, left, description)
+  score_is_kept(remainder, dataset, left, description, criteria.direction)
+  prove every shorter: Description {
+    best.score_of(remainder, shorter.conditions, criteria.direction)
+      == score_among(dataset, left, shorter.conditions, criteria.direction)
+  } by {
+    score_is_kept(remainder, dataset, left, shorter.conditions, criteria.direction)
+  }
+
+  prove if remainder.offers_in_order(description) { dataset.offers_in_order(description) }
+  if qualifies(dataset, left, description, criteria) {
+    scores_above_nothing(dataset, left, description, criteria)
+    prove any record in left { dataset.fits(record, description) }
+    prove remainder.offers_in_order(description)
+    prove best.beats_all_shorter(remainder, description, criteria.direction)
+  }
+}
+
+proof fn ranking_is_kept(
+  remainder: Dataset,
+  dataset: Dataset,
+  left: [Int],
+  a: [Condition],
+  b: [Condition],
+  direction: Direction,
+) {
+  require remainder.is_gathered_from(dataset, left)
+  claim if best.is_better(remainder, a, b, direction) { is_better(dataset, left, a, b, direction) }
+
+  score_is_kept(remainder, dataset, left, a, direction)
+  score_is_kept(remainder, dataset, left, b, direction)
+}
+
+proof fn better_is_stronger(
+  dataset: Dataset,
+  left: [Int],
+  a: [Condition],
+  b: [Condition],
+  criteria: Criteria,
+) {
+  require qualifies(dataset, left, b, criteria), is_better(dataset, left, a, b, criteria.direction)
+  require is_strong(dataset, left, b, criteria.min_strength)
+  claim is_strong(dataset, left, a, criteria.min_strength)
+
+  scores_above_nothing(dataset, left, b, criteria)
+  prove score_among(dataset, left, a, :either) >= score_among(dataset, left, b, :either) > 0
+}
+
+pub proof fn first_is_next_cause(
+  remainder: Dataset,
+  dataset: Dataset,
+  left: [Int],
+  listed: [List<Condition>],
+  criteria: Criteria,
+  options: Options,
+) {
+  require remainder.is_gathered_from(dataset, left), are_options_for(options, criteria)
+  require best.is_best_list(remainder, listed, options)
+
+  spec is_found = listed.size > 0 and is_strong(dataset, left, listed[0], criteria.min_strength)
+  claim has_cause(dataset, left, criteria) == is_found
+  claim if is_found { is_next_cause(dataset, left, listed[0], criteria) }
+
+  prove every other: Description {
+    if qualifies(dataset, left, other.conditions, criteria) {
+      listed.size > 0
+        and (identical(listed[0], other.conditions)
+          or is_better(dataset, left, listed[0], other.conditions, criteria.direction))
+    }
+  } by {
+    qualifying_is_kept(remainder, dataset, left, other.conditions, criteria, options)
+    if listed.size > 0 {
+      ranking_is_kept(remainder, dataset, left, listed[0], other.conditions, criteria.direction)
+    }
+  }
+
+  prove every other: Description {
+    if qualifies(dataset, left, other.conditions, criteria)
+        and is_strong(dataset, left, other.conditions, criteria.min_strength) {
+      is_found
+    }
+  } by {
+    if not identical(listed[0], other.conditions) {
+      better_is_stronger(dataset, left, listed[0], other.conditions, criteria)
+    }
+  }
+
+  if is_found {
+    spec first = Description { conditions: listed[0] }
+    qualifying_is_kept(remainder, dataset, left, first.conditions, criteria, options)
+  }
+}
+
+// What a breakdown's claims need of a cause.
+pub proof fn cause_is_real(
+  dataset: Dataset,
+  left: [Int],
+  description: [Condition],
+  criteria: Criteria,
+) {
+  require is_next_cause(dataset, left, description, criteria)
+  claim description.size > 0 and every condition in description { dataset.can_test(condition) }
+  claim size_among(dataset, left, description) >= max(criteria.min_size, 1)
+
+  scores_above_nothing(dataset, left, description, criteria)
+}
