@@ -155,6 +155,25 @@ pub fn Study.breakdown(
   min_strength: Size = 5,
   known: [List<Condition>] = [],
 ) -> Breakdown fails Problem {
+  claim succeeds == every description in known { breakdown.can_be_known(@dataset, description) }
+  claim if succeeds { breakdown.has_true_counts(result, @dataset) }
+  claim if succeeds {
+    breakdown.has_right_rows(result, @dataset, known, max_causes, Criteria {
+      min_size,
+      max_conditions,
+      direction,
+      min_strength,
+    })
+  }
+
+  // What a reader of the breakdown mustn't be misled about, in terms of its own numbers.
+  claim if succeeds { breakdown.adds_up(result) }
+  claim if succeeds {
+    every row in result.rows {
+      if row.strength is not none { row.size >= max(min_size, 1) }
+    }
+  }
+
   criteria = Criteria { min_size, max_conditions, direction, min_strength }
   breakdown.build(@dataset, known, max_causes, criteria)
 }
