@@ -2,16 +2,6 @@
 
 part of best_cause
 
-proof fn count_gathered(left: [Int], of_position: fn(Int) -> Bool, of_record: fn(Int) -> Bool) {
-  require every at, record in left { of_position(at) == of_record(record) }
-  decreases left.size
-  claim range_list(0, left.size).count(of_position) == left.count(of_record)
-
-  if left.size > 0 {
-    count_gathered(left[..left.size - 1], of_position, of_record)
-  }
-}
-
 pub proof fn counts_are_kept(
   remainder: Dataset,
   dataset: Dataset,
@@ -27,18 +17,6 @@ pub proof fn counts_are_kept(
   prove every at, record in left {
     remainder.fits(at, description) == dataset.fits(record, description)
   }
-
-  count_gathered(
-    left,
-    at => remainder.fits(at, description),
-    record => dataset.fits(record, description),
-  )
-  count_gathered(
-    left,
-    at => remainder.fits(at, description) and remainder.hits.picks(at),
-    record => dataset.fits(record, description) and dataset.hits.picks(record),
-  )
-  count_gathered(left, at => remainder.hits.picks(at), record => dataset.hits.picks(record))
 }
 
 proof fn score_is_kept(
@@ -68,8 +46,6 @@ proof fn scores_above_nothing(
   spec empty = Description { conditions: [] }
   prove is_made_from_fewer(empty.conditions, description)
   prove size_among(dataset, left, empty.conditions) == left.size
-  prove hits_among(dataset, left, empty.conditions)
-    == left.count(record => dataset.hits.picks(record))
   prove if size_among(dataset, left, description) == 0 {
     hits_among(dataset, left, description) == 0
   }
@@ -97,12 +73,6 @@ proof fn qualifying_is_kept(
 
   counts_are_kept(remainder, dataset, left, description)
   score_is_kept(remainder, dataset, left, description, criteria.direction)
-  prove every shorter: Description {
-    best.score_of(remainder, shorter.conditions, criteria.direction)
-      == score_among(dataset, left, shorter.conditions, criteria.direction)
-  } by {
-    score_is_kept(remainder, dataset, left, shorter.conditions, criteria.direction)
-  }
 
   prove if remainder.offers_in_order(description) { dataset.offers_in_order(description) }
   if qualifies(dataset, left, description, criteria) {
@@ -125,7 +95,6 @@ proof fn ranking_is_kept(
   claim if best.is_better(remainder, a, b, direction) { is_better(dataset, left, a, b, direction) }
 
   score_is_kept(remainder, dataset, left, a, direction)
-  score_is_kept(remainder, dataset, left, b, direction)
 }
 
 proof fn better_is_stronger(
