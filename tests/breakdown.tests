@@ -156,6 +156,13 @@ test "the README's first orders have one cause" {
   breakdown = study.breakdown(20)
   expect summary(breakdown)
     == ["amount >= 100 and weekend: 100 100 96.0 16.3", "everything else: 600 24 - -"]
+  expect breakdown.text() == """
+    700 records, 124 hits (17.7%)
+    #  description                fits  size  hits    rate  extra  strength
+    1  amount >= 100 and weekend   100   100   100  100.0%   96.0      16.3
+    -  everything else               -   600    24    4.0%      -         -
+    Nothing else stands out.
+    """
   expect not breakdown.has_more
 }
 
@@ -245,4 +252,24 @@ test "a study with no causes prints its last row, unless it has no records" {
     -  everything else     -     1     1  100.0%      -         -
     Nothing else stands out.
     """
+}
+
+test "a known description may use cuts and categories that the study doesn't offer" {
+  amounts = List.filled_by(100, at => at)
+  var study = Study.new(amounts, amount => amount == 99)
+  study.add_number("amount", amount => F64(amount), cuts: :bands(2))
+  study.add_category("region", _ => "north")
+  known: List<List<Condition>> = [
+    [Condition { feature: "region", test: :equals("south") }],
+    [Condition { feature: "amount", test: :below(0.0 / 0.0) }],
+    [Condition { feature: "amount", test: :below(2.5) }],
+  ]
+
+  // The third row has 0.03 fewer hits than the last row's rate would give it.
+  expect summary(study.breakdown(20, known: known)) == [
+    `region = "south": 0 0 0.0 -`,
+    "amount < NaN: 0 0 0.0 -",
+    "amount < 2.5: 3 0 -0.0 -",
+    "everything else: 97 1 - -",
+  ]
 }
