@@ -1,5 +1,5 @@
 # subgroups
-Finds the kinds of records whose outcome differs most from the rest. You give it records, a yes-or-no outcome such as "failed", features to test and a minimum group size. It returns the best short descriptions, such as `amount >= 150 and weekend`, with their counts and overlaps.
+Finds the kinds of records whose outcome differs most from the rest. You give it records, a yes-or-no outcome such as "failed", features to test and a minimum group size. It returns the best short descriptions, such as `amount >= 150 and weekend`, with their counts and overlaps, or breaks the records down into separate causes.
 
 Add it to a program with `stet add PATH_TO_THIS_FOLDER local/subgroups`.
 
@@ -31,6 +31,21 @@ fn main() {
 ```
 A *hit* is a record that has the outcome. A group's score is its *excess*: its size times the amount by which its rate is above the overall rate, which is how many more hits it has than you'd expect. The last column names the better group that holds the most of this one's records. Rates get more decimal places where one of them is very near 0% or 100%, as in `0.024%`. demo/main.stet is a longer example.
 
+## Separate causes
+Those three groups are variants of one cause. A *breakdown* counts each record once, so it goes on to other causes if there are any. For the same study, `study.breakdown(min_size: 20)` prints:
+```text
+700 records, 124 hits (17.7%)
+#  description                fits  size  hits    rate  extra  strength
+1  amount >= 100 and weekend   100   100   100  100.0%   96.0      16.3
+-  everything else               -   600    24    4.0%      -         -
+Nothing else stands out.
+```
+A row takes the records that fit its description and that no earlier row took. Descriptions that you pass as `known` come first, whatever they take, and may be the `conditions` of another study's rows or groups. Then each cause is the group that a search would list first if there were only the records that are left, with the whole study's conditions and cuts. It stops when no group qualifies, when the next is under `min_strength`, or when it has found `max_causes`. The last line is `More causes are left.` if allowing one more would have listed one.
+
+- *Fits* is how many of all the records fit the description. The size, hits and rate are of those that the row took.
+- *Extra* is how many more hits the row took than it would have at the last row's rate.
+- *Strength* is a found cause's excess, without its sign, divided by half the square root of (hits × misses ÷ records), all among the records that were left. The divisor is how far a random half of them would usually stray. **Strength is a rough guard against chance, and no proof of a cause.**
+
 ## Calls
 | Call | What it does |
 |-|-|
@@ -39,19 +54,24 @@ A *hit* is a record that has the outcome. A group's score is its *excess*: its s
 | `add_category(name, category_of)` | Offers `name = "value"` for each value. Even ids will do. |
 | `add_flag(name, flag_of)` | Offers `name` and `not name`. |
 | `search(min_size, top: 10, max_conditions: 3, direction: :higher)` | Returns a `Report`. `:lower` looks for rates below the rest's, and `:either` for both. |
+| `breakdown(min_size, max_causes: 10, max_conditions: 3, direction: :higher, min_strength: 5, known: [])` | Returns a `Breakdown`. `known` is a list of descriptions, each a list of conditions. They don't count toward `max_causes`. |
 | `matching(conditions)` | Returns the positions of the records that fit a description, which may come from a study of other records. |
 | `conditions()` | Lists the conditions that a search combines. |
 
-A feature's function may return none. That record then meets only `name is missing`, which is offered too. Adding a feature fails with a `Problem` if its name is taken, or if a value or a cut is NaN. `matching` fails if a condition's feature is unknown or of another kind.
+A feature's function may return none. That record then meets only `name is missing`, which is offered too. Adding a feature fails with a `Problem` if its name is taken, or if a value or a cut is NaN. `matching` fails if a condition's feature is unknown or of another kind. So does `breakdown` for a known description, and also if one has no conditions.
 
 A search only tries the cuts that it's offered. Bands are of about equal size, so `:bands(8)` doesn't usually set the top 1% apart. If such values may matter, use `:at`. Equal values stay together, so where a number is nearly always 0, the other records share the bands that are left.
 
 A `Report` has the `size` and `hits` of all the records, how many descriptions were `scored`, and the `groups`, best first. A `Group` has its `conditions`, `description()`, `size`, `hits`, `rate()` and `excess`, and `shared[i]` is how many records it shares with `groups[i]`. There may be fewer than `top` groups, since each has to differ from the rest, and to score better than every shorter description made from its conditions.
 
+A `Breakdown` has the `size` and `hits` of all the records, `has_more` for its last line, and the `rows`, which end with everything else. A `Row` has its `conditions`, `description()`, `fits`, `size`, `hits`, `rate()`, `positions`, `extra` and `strength`. What a row lacks is none: the rate if it took nothing, the strength if it wasn't found, and the extra if the last row took nothing. The last row has no conditions, fits, extra or strength.
+
 A score isn't a test of significance. Among many descriptions, some will stand out by chance, so try a finding on fresh records with `matching`.
 
 ## Speed
 On one core, a million records with 20 features took about 1 s and 330 MB where there was a clear cause, and 4 s on pure noise, where little can be pruned. Ten million took 20 s and 3 GB. A million records with two kinds of id, each with 10,000 values, took 2 s on pure noise.
+
+A breakdown makes one search for each cause, and one more to tell whether any are left. That last one is often on pure noise, and so the slowest. It also copies the features of the records that are left. With three causes, a million records with 20 features took 3 s and 480 MB, and ten million took 48 s and 4.9 GB.
 
 Time grows exponentially with `max_conditions`, and the overlaps grow with the square of `top`. Fine bands are costly too: with three conditions, ten times the cuts can take a thousand times as long. One number in a million records took 0.3 s with `:bands(100)`, and 97 s with `:bands(1000)`.
 
@@ -62,6 +82,8 @@ Time grows exponentially with `max_conditions`, and the overlaps grow with the s
 - **A listed group differs** from the records outside it, in the direction that you asked for.
 - **The conditions.** `conditions()` has both sides of each cut and flag, each category, and `is missing` where a value is, once each and in order. `:at` gives exactly your cuts.
 - **All the bands.** `:bands(n)` gives n bands, or one for each distinct value if there are fewer, and no band is empty.
+- **A breakdown counts each record once.** Every record is in exactly one row, the first whose description it fits. Each row's fits, size, hits and ascending positions are right, and the sizes and hits add up to the totals. Your known descriptions come first, in your order, and the call fails just when one is empty or has a feature that's unknown or of another kind.
+- **Each found cause is the best one** for the records that were left, among all descriptions of the whole study's conditions. It takes at least `min_size` records, and its exact strength is at least `min_strength`. A breakdown finds at most `max_causes`, and fewer only if nothing that's left both qualifies and is strong enough. `has_more` says whether something does. best_cause.stet says this in full.
 
 The report also tests each group's size and shorter descriptions as it runs, and would panic if one broke the rules. It's proved that those tests never fail.
 
@@ -69,9 +91,9 @@ The report also tests each group's size and shorter descriptions as it runs, and
 
 **Only tested:**
 - Where `:bands(n)` puts its cuts, and so how even the bands are. The list is proved to be the best for the cuts that were chosen.
-- That the order of the records doesn't change the answer.
-- `excess`, `rate()`, the printed text, the default arguments, and which `Problem` a call fails with.
-- That a printed rate reads as 0% only if there are no hits, and as 100% only if there are no misses. How many places one rate needs is proved, but taking the most for a report and printing them are only tested.
-- That branches really are skipped. test/large.stet searches a million records, test/ids.stet times a search by ids, and test/bands.stet times the choice of many bands.
+- That the order of the records doesn't change the answer, apart from their positions.
+- `excess`, `rate()`, the numbers in a row's `extra` and `strength`, the printed text, the default arguments, and which `Problem` a call fails with.
+- That a printed rate reads as 0% only if there are no hits, and as 100% only if there are no misses. How many places one rate needs is proved, but taking the most for a table and printing them are only tested.
+- That branches really are skipped. test/large.stet searches a million records, test/breakdown.stet breaks a million down, test/ids.stet times a search by ids, and test/bands.stet times the choice of many bands.
 
-tests/model.tests and tests/cuts.tests compare the package with plain versions that share no code with it, and tests/printing.tests reads each printed description back.
+tests/model.tests, tests/breakdown_model.tests and tests/cuts.tests compare the package with plain versions that share no code with it, and tests/printing.tests reads each printed description back.
