@@ -94,6 +94,6 @@ The report also tests each group's size and shorter descriptions as it runs, and
 - That the order of the records doesn't change the answer, apart from their positions.
 - `excess`, `rate()`, the numbers in a row's `extra` and `strength`, the printed text, the default arguments, and which `Problem` a call fails with.
 - That a printed rate reads as 0% only if there are no hits, and as 100% only if there are no misses. How many places one rate needs is proved, but taking the most for a table and printing them are only tested.
-- That branches really are skipped. test/large.stet searches a million records, test/breakdown.stet breaks a million down, test/ids.stet times a search by ids, and test/bands.stet times the choice of many bands.
+- That branches really are skipped. test/large.stet searches a million records, test/breakdown.stet times a breakdown of 250,000, test/ids.stet times a search by ids, and test/bands.stet times the choice of many bands.
 
 tests/model.tests, tests/breakdown_model.tests and tests/cuts.tests compare the package with plain versions that share no code with it, and tests/printing.tests reads each printed description back.

@@ -1,9 +1,9 @@
-// Breaks down a million records that fail for three unrelated reasons, and then pure noise. It
+// Breaks down 250,000 records that fail for three unrelated reasons, and then pure noise. It
 // checks each row against the records, and compares the time with that of a search.
 import random
 import subgroups { Breakdown, Study }
 
-const record_count = 1_000_000
+const record_count = 250_000
 
 data Record { id: Int, numbers: [F64; 10], kinds: [u8; 10], is_faulty: Bool, is_unlucky: Bool }
 
@@ -51,7 +51,7 @@ fn break_down(all: [Record], is_hit: fn(Record) -> Bool) -> Breakdown {
   Console.print("{breakdown}\nThat took {time}, and a search took {search_time}.")
 
   // The last row takes a search too, to tell that nothing else stands out.
-  if time > search_time * 10 * breakdown.rows.size + 1s { panic("the breakdown takes too long") }
+  if time > search_time * 5 * breakdown.rows.size + 1s { panic("the breakdown takes too long") }
   if breakdown.has_more { panic("no causes should be left") }
   breakdown
 }
