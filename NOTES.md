@@ -1,20 +1,22 @@
 # Notes
 
 ## Open questions
-None.
+- Should a shorter description that's outside my limits on the rate still keep a longer one off the list? For now it does, since rule 3 and SPEC.md make no exception. So if `weekend` is at 55% and scores better than `weekend and prepaid` at 75%, the lowest rate 60% lists neither.
 
 ## What must always hold
 1. Every count that I'm shown, overlaps included, is what I get by filtering my records by that description. In a breakdown that's a row's `fits`, and its size and hits leave out what earlier rows took.
 2. No group is smaller than my minimum.
-3. A longer description is listed only if it scores better than each shorter one made from its conditions.
+3. A longer description is listed only if it scores better than each shorter one made from its conditions, whatever the shorter one's rate.
 4. Skipping branches never costs me a group: I get the list that trying every description would give, best first.
 5. A listed group really does differ from the rest, in the direction that I asked about.
 6. The order of my records doesn't change the answer, apart from their positions.
 7. A number gets as many bands as I asked for, or one for each distinct value if it has fewer, and no band is empty.
 8. A printed rate reads as 0% only if there are no hits, and as 100% only if there are no misses.
 9. In a breakdown, every record is in exactly one row, the first whose description it fits, so the rows' sizes and hits add up to the heading's.
-10. Each cause that a breakdown finds is the best one for the records that were left, and takes at least my minimum. Rules 2 to 5 go by those records, and don't apply to my known descriptions or to the last row.
+10. Each cause that a breakdown finds is the best one within my limits for the records that were left, and takes at least my minimum. Rules 2 to 5 go by those records, and don't apply to my known descriptions or to the last row.
 11. A found cause has at least the least strength. Exactly that much is enough, and rounding never decides.
+12. Every listed group, and every found cause, has a rate within my limits, and exactly a limit is within it. A cause's rate is that of the records that it takes. My known descriptions and the last row may have any rate.
+13. Limits only leave groups out, and the next best move up. With no limits, no group is left out for its rate, and a program that sets none has nothing new to pass or to handle.
 
 ## Other rules
 - A number with no more distinct values than bands is cut at every value but the lowest. Otherwise each edge starts at an equal share of the records, rounded down, and goes to the nearest place where the value changes, or the lower of two. Records whose value is missing play no part.
@@ -23,6 +25,7 @@ None.
 - Infinities are ordinary numbers, and -0 is 0.
 - Names of features and categories are compared exactly. An empty name is a category, and isn't missing.
 - Among equal scores, the shorter description comes first, and then the one whose conditions come first in `conditions()`: features in the order they were added, `>=` before `<` with cuts ascending, categories by their bytes, a flag before its `not`, and `is missing` last. A description's own conditions are in that order too.
+- A limit is compared with the float that `rate()` returns, with no tolerance. So 7 hits in 100 are exactly `0.07`, and 1 in 3 is exactly `1.0 / 3.0`, but 3 in 10 are under `0.1 + 0.2`. If both limits are refused, the failure is about the lowest.
 - Two descriptions that happen to cover the same records can both be listed. Their overlap shows it.
 - All the rates of a printed report or breakdown, the heading's too, have the most decimal places that any of them needs. That goes by a rate's exact distance from 0% or 100%, whichever is nearer: one place for 1% or more, two down to exactly 0.1%, three down to exactly 0.01%, and so on. Exactly 0% or 100% needs one.
 - A category is printed as a JSON string, with control characters and direction marks escaped. So is a feature's name if it could be misread without quotes, as in `not "signed and insured"`.
