@@ -5,6 +5,7 @@ part proofs/best
 
 import ./condition { Condition, includes }
 import ./dataset { Dataset }
+import ./rate_limits { is_within }
 import ./score { Direction, exact_score }
 import ./search { Options }
 
@@ -26,7 +27,8 @@ pub spec fn is_made_from_fewer(shorter: [Condition], longer: [Condition]) -> Boo
     and any condition in longer { not includes(shorter, condition) }
 }
 
-// One of the shorter descriptions is the empty one, whose score is 0.
+// One of the shorter descriptions is the empty one, whose score is 0. They count whatever their
+// rates are.
 pub spec fn beats_all_shorter(
   dataset: Dataset,
   description: [Condition],
@@ -46,6 +48,11 @@ pub spec fn qualifies(dataset: Dataset, description: [Condition], options: Optio
   dataset.offers_in_order(description)
     and 1 <= description.size <= options.max_conditions
     and dataset.count_fitting(description) >= options.min_size
+    and is_within(
+      dataset.count_fitting_hits(description),
+      dataset.count_fitting(description),
+      options.limits,
+    )
     and beats_all_shorter(dataset, description, options.direction)
 }
 

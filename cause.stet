@@ -3,6 +3,7 @@
 import ./best_cause
 import ./condition { Condition }
 import ./dataset { Dataset }
+import ./rate_limits { no_limits }
 import ./score { Counts, Direction }
 import ./search { Options }
 import ./strength { Strength }
@@ -27,6 +28,7 @@ pub fn next(dataset: Dataset, left: [Size], criteria: Criteria) -> Cause? {
     top: 1,
     max_conditions: criteria.max_conditions,
     direction: criteria.direction,
+    limits: no_limits,
   }
 
   found = search.run(remainder, options)

@@ -13,9 +13,16 @@ import ./dataset { Dataset }
 import ./leaders { Leader, Leaders, Rank, outranks }
 import ./members { is_ascending }
 import ./overlaps { Overlaps }
+import ./rate_limits { RateLimits }
 import ./score { Counts, Direction, Scoring, exact_score }
 
-pub data Options { min_size: Size, top: Size, max_conditions: Size, direction: Direction }
+pub data Options {
+  min_size: Size,
+  top: Size,
+  max_conditions: Size,
+  direction: Direction,
+  limits: RateLimits,
+}
 
 // The descriptions are best first. `scored` counts all that were scored on the way.
 pub data Found { descriptions: List<List<Condition>>, scored: Size }
@@ -265,7 +272,11 @@ fn Search.try_adding(
   score = @scoring.score(counts)
   prove score == @score_of(extended)
   proof @longer_scores_more(extended)
-  if score > to_beat and progress.leaders.could_admit(score) {
+
+  // A group that's outside the limits still has a branch, since a part of it may be within them.
+  if score > to_beat
+      and progress.leaders.could_admit(score)
+      and @options.limits.allow(counts.hits, counts.size()) {
     longer = (description + [candidate.condition]).sorted()
     proof @listable_when_it_beats_shorter(extended, longer)
     if @beats_shorter(score, @everything, longer, description.size, proof_only([])) {

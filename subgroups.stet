@@ -8,6 +8,7 @@ import ./cause { Criteria }
 import ./column { Categories }
 import ./condition { flag_value, includes, is_named, number_value }
 import ./dataset { Dataset }
+import ./rate_limits { no_limits }
 import ./report
 import ./score
 import ./search
@@ -20,6 +21,8 @@ pub type Condition = condition.Condition
 pub type Test = condition.Test
 pub type Cuts = thresholds.Cuts
 pub type Direction = score.Direction
+pub type RateLimits = rate_limits.RateLimits
+pub type NotARate = rate_limits.NotARate
 pub type Group = report.Group
 pub type Report = report.Report
 pub type Row = breakdown.Row
@@ -101,14 +104,16 @@ pub fn Study.add_flag(edit self, name: Str, flag_of: fn(Record) -> Bool?) fails 
   @dataset.add(name, :flags(@records.map(record => flag_of(record))))
 }
 
-// Returns the `top` best groups that have at least min_size records, and whose descriptions have
-// at most max_conditions conditions. The time can grow exponentially with max_conditions.
+// Returns the `top` best groups that have at least min_size records and a rate within the limits,
+// and whose descriptions have at most max_conditions conditions. The time can grow exponentially
+// with max_conditions.
 pub fn Study.search(
   self,
   min_size: Size,
   top: Size = 10,
   max_conditions: Size = 3,
   direction: Direction = :higher,
+  limits: RateLimits = no_limits,
 ) -> Report {
   // The groups are the ones that trying every description would give, best first.
   claim best.is_best_list(@dataset, result.groups.map(group => group.conditions), search.Options {
@@ -116,6 +121,7 @@ pub fn Study.search(
     top,
     max_conditions,
     direction,
+    limits,
   })
 
   claim report.has_true_counts(result, @dataset)
@@ -123,6 +129,7 @@ pub fn Study.search(
   claim every group in result.groups { report.beats_shorter(@dataset, group.conditions, direction) }
 
   // What a reader of the report mustn't be misled about, in terms of its own numbers.
+  claim every group in result.groups { limits.lowest <= group.rate() <= limits.highest }
   claim every group in result.groups { report.differs_from_rest(group, result, direction) }
   claim every j in 0..result.groups.size {
     every i in 0..j { result.groups[i].conditions != result.groups[j].conditions }
@@ -131,7 +138,7 @@ pub fn Study.search(
   // The report's own checks on the search never fail.
   claim report.reject never called
 
-  options = search.Options { min_size, top, max_conditions, direction }
+  options = search.Options { min_size, top, max_conditions, direction, limits }
   found = search.run(@dataset, options)
   proof best.groups_are_real(@dataset, found.descriptions, options)
   prove every description in found.descriptions {

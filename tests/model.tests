@@ -1,7 +1,7 @@
 // Compares a search with trying every description on the raw records. The model shares nothing
 // with the package, not even the list of conditions to combine.
 import random
-import subgroups { BandCount, Condition, Direction, Group, Report, Study, Test }
+import subgroups { BandCount, Condition, Direction, Group, RateLimits, Report, Study, Test }
 import ./cuts { Amount, model_cuts }
 
 pub type Few = Int where 0 <= it <= 3
@@ -14,6 +14,21 @@ pub data Query {
   max_conditions: Int,
   direction: Direction,
   band_count: BandCount = 8,
+  // The limits on the rate, in percent.
+  lowest: Int = 0,
+  highest: Int = 100,
+}
+
+pub fn limits_of(query: Query) -> RateLimits {
+  RateLimits(F64(query.lowest) / 100.0, F64(query.highest) / 100.0)
+}
+
+// Small groups often have a rate that's exactly one of these.
+pub fn with_random_limits(query: Query, edit rng: random.Rng) -> Query {
+  percents = [0, 10, 20, 25, 30, 40, 50, 60, 70, 75, 80, 90, 100]
+  (a, b) = (percents[rng.below(percents.size)], percents[rng.below(percents.size)])
+  (lowest, highest) = [(a, 100), (0, b), (min(a, b), max(a, b))][rng.below(3)]
+  Query { ..query, lowest, highest }
 }
 
 pub fn study_of(cases: [Case], band_count: BandCount) -> Study<Case> {
@@ -100,6 +115,11 @@ pub fn model_groups(cases: [Case], conditions: [Condition], query: Query) -> Lis
       and choices(choice, choice.size - 1).all(shorter => scores[shorter] < scores[choice])
   })
 
+  listed.retain(choice => {
+    group = fitting(cases, choice.map(at => conditions[at]))
+    query.lowest * group.size <= 100 * hits_in(cases, group) <= query.highest * group.size
+  })
+
   listed.sort()
   listed.sort_by(choice => (-scores[choice], choice.size))
   best = listed.first_items(query.top).map(choice => choice.map(at => conditions[at]))
@@ -117,7 +137,7 @@ pub fn model_groups(cases: [Case], conditions: [Condition], query: Query) -> Lis
 
 fn search(cases: [Case], query: Query) -> Report {
   study_of(cases, query.band_count)
-    .search(query.min_size, query.top, query.max_conditions, query.direction)
+    .search(query.min_size, query.top, query.max_conditions, query.direction, limits_of(query))
 }
 
 fn expect_model_agrees(cases: [Case], query: Query) -> Report {
@@ -193,6 +213,52 @@ test "a search agrees with the model where features act together" {
   }
 
   expect lengths == Set.of([1, 2, 3, 4])
+}
+
+pub type Quarters = Int where 0 <= it <= 4
+
+test "a search with limits agrees with the model on any few cases" (
+  cases: List<Case>,
+  min_size: Few,
+  top: Few,
+  direction: Direction,
+  lowest: Quarters,
+  highest: Quarters,
+) {
+  _ = expect_model_agrees(cases.first_items(24), Query {
+    min_size,
+    top,
+    max_conditions: 2,
+    direction,
+    lowest: 25 * lowest,
+    highest: 25 * highest,
+  })
+}
+
+test "a search with limits agrees with the model where features act together" {
+  set_time_limit(120s)
+  var moved_up = Set<Int>(), at_a_limit = 0
+  for seed in 0..180 {
+    var rng = random.new(seed)
+    cases = random_cases(edit rng, [12, 40, 130, 300][seed % 4])
+    unlimited = Query {
+      min_size: rng.below(1 + cases.size / 10),
+      top: [1, 2, 3, 5, 20][seed % 5],
+      max_conditions: rng.between(2, 4),
+      direction: Direction.all[seed % 3],
+    }
+
+    query = with_random_limits(unlimited, edit rng)
+    before = search(cases, unlimited).groups.map(group => group.conditions)
+    for group in expect_model_agrees(cases, query).groups {
+      if not before.has(group.conditions) { moved_up.add(group.conditions.size) }
+      if 0 < group.hits < group.size and 100 * group.hits == query.lowest * group.size {
+        at_a_limit += 1
+      }
+    }
+  }
+
+  expect moved_up == Set.of([1, 2, 3, 4]) and at_a_limit > 0
 }
 
 test "a search agrees with the model where some categories are rare" {

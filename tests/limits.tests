@@ -1,0 +1,122 @@
+// Searches and breakdowns with limits on the rate, whose answers were worked out by hand.
+import subgroups { Direction, NotARate, RateLimits, Report, Study }
+
+data Parcel { carrier: Text, is_hit: Bool }
+
+fn sent_by(carrier: Str, size: Size, hits: Size) -> List<Parcel> {
+  List.filled_by(size, at => Parcel { carrier, is_hit: at < hits })
+}
+
+const parcels: List<Parcel> = sent_by("a", 4000, 1000)
+  + sent_by("b", 1000, 400)
+  + sent_by("c", 300, 210)
+  + sent_by("d", 3700, 90)
+  + sent_by("e", 1000, 0)
+
+fn by_carrier(records: [Parcel]) -> Study<Parcel> {
+  var study = Study.new(records, parcel => parcel.is_hit)
+  study.add_category("carrier", parcel => parcel.carrier)
+  study
+}
+
+// Gives each group's description and excess.
+fn listed(report: Report) -> List<Text> {
+  report.groups.map(group => "{group.description()}: {group.excess.to_fixed(1)}")
+}
+
+test "a group outside the limits doesn't use up a place" {
+  study = by_carrier(parcels)
+  expect listed(study.search(20, top: 2)) == [`carrier = "a": 320.0`, `carrier = "b": 230.0`]
+  expect study.search(20, top: 2, limits: RateLimits(lowest: 0.3)).text() == """
+    10,000 records, 1,700 hits (17.0%)
+    #  description    size  hits   rate  excess  overlap
+    1  carrier = "b"  1000   400  40.0%   230.0  -
+    2  carrier = "c"   300   210  70.0%   159.0  -
+    """
+}
+
+test "exactly the lowest rate is enough" {
+  study = by_carrier(parcels)
+  expect listed(study.search(20, limits: RateLimits(lowest: 0.4)))
+    == [`carrier = "b": 230.0`, `carrier = "c": 159.0`]
+  expect listed(study.search(20, limits: RateLimits(lowest: 0.401))) == [`carrier = "c": 159.0`]
+}
+
+test "no group may be within the limits" {
+  limits = each(RateLimits(lowest: 0.71), RateLimits(lowest: 0.5, highest: 0.3))
+  expect by_carrier(parcels).search(20, direction: each(Direction.all), limits: limits).text()
+    == "10,000 records, 1,700 hits (17.0%)\nNo group stands out."
+}
+
+test "a limit that isn't a rate is refused" {
+  limit = each(-0.01, 1.01, F64.nan())
+  expect RateLimits(lowest: limit) fails NotARate { .. }
+  expect RateLimits(highest: limit) fails NotARate { .. }
+}
+
+test "the limits mean the same in every direction" {
+  study = by_carrier(parcels)
+  expect listed(study.search(20, direction: :lower, limits: RateLimits(highest: 0.0)))
+    == [`carrier = "e": -170.0`]
+  expect listed(study.search(20, direction: :either, limits: RateLimits(0.02, 0.25)))
+    == [`carrier = "d": -539.0`, `carrier = "a": 320.0`]
+}
+
+// The first records are abroad, and each part starts with its hits.
+fn search_abroad(size: Size, hits: Size, others: Size, other_hits: Size, lowest: F64) -> Report {
+  records = List.filled_by(size + others, at => at)
+  var study = Study.new(records, at => at < hits or size <= at < size + other_hits)
+  study.add_flag("abroad", at => at < size)
+  study.search(20, limits: RateLimits(lowest))
+}
+
+expect listed(search_abroad(100, 7, 900, 9, lowest: 0.07)) == ["abroad: 5.4"]
+
+test "a limit goes by the group's own rate, and not by how it prints" {
+  expect listed(search_abroad(10_000, 3, 90_000, 1, lowest: 0.0003)) == ["abroad: 2.6"]
+  expect search_abroad(10_001, 3, 90_000, 1, lowest: 0.0003).groups.is_empty()
+}
+
+test "a group's own rate can be a limit, even if no decimal spells it" {
+  records = sent_by("a", 300, each(100, 200)) + sent_by("b", 700, 7)
+  report = by_carrier(records).search(20)
+  rate = report.groups[0].rate()
+  expect by_carrier(records).search(20, limits: RateLimits(rate, rate)).groups == report.groups
+}
+
+data Order { is_weekend: Bool, is_prepaid: Bool, is_hit: Bool }
+
+fn batch(size: Size, hits: Size, is_weekend: Bool, is_prepaid: Bool) -> List<Order> {
+  List.filled_by(size, at => Order { is_weekend, is_prepaid, is_hit: at < hits })
+}
+
+const orders: List<Order> = batch(40, 30, true, true)
+  + batch(160, 80, true, false)
+  + batch(100, 40, false, true)
+  + batch(700, 14, false, false)
+
+fn by_flags(records: [Order]) -> Study<Order> {
+  var study = Study.new(records, order => order.is_hit)
+  study.add_flag("weekend", order => order.is_weekend)
+  study.add_flag("prepaid", order => order.is_prepaid)
+  study
+}
+
+test "a part of a group that's outside the limits may be within them" {
+  records = batch(100, 60, true, true)
+    + batch(300, 3, true, false)
+    + batch(300, 3, false, true)
+    + batch(300, 3, false, false)
+  expect listed(by_flags(records).search(20, limits: RateLimits(lowest: 0.5)))
+    == ["weekend and prepaid: 53.1"]
+}
+
+// Prepaid orders on weekends are at 75%, but score less than all those on weekends, at 55%.
+test "a description still has to beat a shorter one that's outside the limits" {
+  expect by_flags(orders).search(20, limits: RateLimits(lowest: 0.6)).groups.is_empty()
+}
+
+// A program that was written before there were limits may say that its search can't fail.
+fn plain_search(study: Study<Order>) -> Report fails nothing { study.search(20, 10, 3, :higher) }
+
+expect plain_search(by_flags(orders)) == by_flags(orders).search(20, limits: RateLimits(0.0, 1.0))
