@@ -3,18 +3,24 @@
 import ./best_cause
 import ./condition { Condition }
 import ./dataset { Dataset }
-import ./rate_limits { no_limits }
+import ./rate_limits { RateLimits }
 import ./score { Counts, Direction }
 import ./search { Options }
 import ./strength { Strength }
 
 // What a description has to meet to be a cause.
-pub data Criteria { min_size: Size, max_conditions: Size, direction: Direction, min_strength: Size }
+pub data Criteria {
+  min_size: Size,
+  max_conditions: Size,
+  direction: Direction,
+  min_strength: Size,
+  limits: RateLimits,
+}
 
 pub data Cause { conditions: List<Condition>, strength: F64 }
 
 // Returns the group that a search would list first if there were only these records, unless it's
-// too weak. Any other group would be no stronger.
+// too weak. Any other group within the limits would be no stronger.
 pub fn next(dataset: Dataset, left: [Size], criteria: Criteria) -> Cause? {
   proved require every record in left { record < dataset.hits.total }
   claim (result is not none) == best_cause.has_cause(dataset, left, criteria)
@@ -28,7 +34,7 @@ pub fn next(dataset: Dataset, left: [Size], criteria: Criteria) -> Cause? {
     top: 1,
     max_conditions: criteria.max_conditions,
     direction: criteria.direction,
-    limits: no_limits,
+    limits: criteria.limits,
   }
 
   found = search.run(remainder, options)

@@ -152,7 +152,8 @@ pub fn Study.search(
 
 // Lists separate causes, with each record in the first row whose description it fits. The known
 // descriptions come first, and the last row is everything else. Each row between them is the best
-// group among the records that were left, and takes about as long to find as a search does.
+// group within the limits among the records that were left, and takes about as long to find as a
+// search does.
 pub fn Study.breakdown(
   self,
   min_size: Size,
@@ -161,6 +162,7 @@ pub fn Study.breakdown(
   direction: Direction = :higher,
   min_strength: Size = 5,
   known: [List<Condition>] = [],
+  limits: RateLimits = no_limits,
 ) -> Breakdown fails Problem {
   claim succeeds == every description in known { breakdown.can_be_known(@dataset, description) }
   claim if succeeds { breakdown.has_true_counts(result, @dataset) }
@@ -170,6 +172,7 @@ pub fn Study.breakdown(
       max_conditions,
       direction,
       min_strength,
+      limits,
     })
   }
 
@@ -181,7 +184,15 @@ pub fn Study.breakdown(
     }
   }
 
-  criteria = Criteria { min_size, max_conditions, direction, min_strength }
+  claim if succeeds {
+    every row in result.rows {
+      if row.strength is not none {
+        row.rate() is some(rate) and limits.lowest <= rate <= limits.highest
+      }
+    }
+  }
+
+  criteria = Criteria { min_size, max_conditions, direction, min_strength, limits }
   breakdown.build(@dataset, known, max_causes, criteria)
 }
 

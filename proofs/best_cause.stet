@@ -56,6 +56,7 @@ pub spec fn are_options_for(options: Options, criteria: Criteria) -> Bool {
     and options.min_size == criteria.min_size
     and options.max_conditions == criteria.max_conditions
     and options.direction == criteria.direction
+    and identical(options.limits, criteria.limits)
 }
 
 // The remainder may not offer `is missing`, but only if no record that's left meets it.

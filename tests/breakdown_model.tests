@@ -2,8 +2,8 @@
 import random
 import subgroups { Breakdown, Condition, Direction, Group, Row }
 import ./model {
-  Case, Few, Query, fitting, hits_in, model_conditions, model_groups, random_cases, spread_out,
-  study_of,
+  Case, Few, Quarters, Query, fitting, hits_in, limits_of, model_conditions, model_groups,
+  random_cases, spread_out, study_of, with_random_limits,
 }
 
 // The query's `top` is the most causes to find.
@@ -74,8 +74,13 @@ fn model_rows(cases: [Case], descriptions: [List<Condition>], strengths: [F64?])
 fn break_down(cases: [Case], request: Request) -> Breakdown {
   query = request.query
   study_of(cases, query.band_count).breakdown(
-    query.min_size, query.top, query.max_conditions, query.direction, request.min_strength,
+    query.min_size,
+    query.top,
+    query.max_conditions,
+    query.direction,
+    request.min_strength,
     request.known,
+    limits_of(query),
   )
 }
 
@@ -146,6 +151,49 @@ test "a breakdown agrees with the model where features act together" {
       row => row.strength is not none and row.conditions.size == 3 and row.fits != row.size
     )
   })
+}
+
+test "a breakdown with limits agrees with the model on any few cases" (
+  cases: List<Case>,
+  min_size: Few,
+  max_causes: Few,
+  direction: Direction,
+  lowest: Quarters,
+  highest: Quarters,
+) {
+  query = Query {
+    min_size,
+    top: max_causes,
+    max_conditions: 2,
+    direction,
+    lowest: 25 * lowest,
+    highest: 25 * highest,
+  }
+
+  _ = expect_model_agrees(cases.first_items(24), Request { query, min_strength: 0 })
+}
+
+test "a breakdown with limits agrees with the model where features act together" {
+  set_time_limit(120s)
+  var changed = List<Breakdown>()
+  for seed in 0..120 {
+    var rng = random.new(seed)
+    cases = random_cases(edit rng, [12, 40, 130, 300][seed % 4])
+    query = Query {
+      min_size: rng.below(1 + cases.size / 10),
+      top: [0, 1, 2, 5, 20][seed % 5],
+      max_conditions: rng.between(1, 3),
+      direction: Direction.all[seed % 3],
+    }
+
+    unlimited = Request { query, min_strength: rng.below(3), known: random_known(edit rng) }
+    request = Request { ..unlimited, query: with_random_limits(query, edit rng) }
+    result = expect_model_agrees(cases, request)
+    if result != break_down(cases, unlimited) { changed.push(result) }
+  }
+
+  expect changed.any(result => result.has_more)
+  expect changed.any(result => result.rows.count(row => row.strength is not none) >= 3)
 }
 
 test "the order of the cases changes only a breakdown's positions" (

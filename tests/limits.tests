@@ -1,5 +1,5 @@
 // Searches and breakdowns with limits on the rate, whose answers were worked out by hand.
-import subgroups { Direction, NotARate, RateLimits, Report, Study }
+import subgroups { Breakdown, Condition, Direction, NotARate, Problem, RateLimits, Report, Study }
 
 data Parcel { carrier: Text, is_hit: Bool }
 
@@ -120,3 +120,65 @@ test "a description still has to beat a shorter one that's outside the limits" {
 fn plain_search(study: Study<Order>) -> Report fails nothing { study.search(20, 10, 3, :higher) }
 
 expect plain_search(by_flags(orders)) == by_flags(orders).search(20, limits: RateLimits(0.0, 1.0))
+
+fn plain_breakdown(study: Study<Order>) -> Breakdown fails Problem {
+  study.breakdown(20, 10, 3, :higher, 5, [])
+}
+
+expect plain_breakdown(by_flags(orders))
+  == by_flags(orders).breakdown(20, limits: RateLimits(0.0, 1.0))
+
+test "a group outside the limits takes nothing, and isn't a cause that's left" {
+  limits = RateLimits(lowest: 0.3)
+  expect by_carrier(parcels).breakdown(20, max_causes: each(2, 10), limits: limits).text() == """
+    10,000 records, 1,700 hits (17.0%)
+    #  description      fits  size  hits   rate  extra  strength
+    1  carrier = "b"    1000  1000   400  40.0%  274.7      12.2
+    2  carrier = "c"     300   300   210  70.0%  172.4      10.0
+    -  everything else     -  8700  1090  12.5%      -         -
+    Nothing else stands out.
+    """
+}
+
+test "a cause within the limits may be left" {
+  expect by_carrier(parcels).breakdown(20, max_causes: 1, limits: RateLimits(lowest: 0.3)).text()
+    == """
+      10,000 records, 1,700 hits (17.0%)
+      #  description      fits  size  hits   rate  extra  strength
+      1  carrier = "b"    1000  1000   400  40.0%  255.6      12.2
+      -  everything else     -  9000  1300  14.4%      -         -
+      More causes are left.
+      """
+}
+
+test "known descriptions and the last row are listed whatever their rate" {
+  known: List<List<Condition>> = [[Condition { feature: "carrier", test: :equals("a") }]]
+  expect by_carrier(parcels).breakdown(20, known: known, limits: RateLimits(lowest: 0.5)).text()
+    == """
+      10,000 records, 1,700 hits (17.0%)
+      #  description      fits  size  hits   rate  extra  strength
+      1  carrier = "a"    4000  4000  1000  25.0%  656.1     known
+      2  carrier = "c"     300   300   210  70.0%  184.2      14.1
+      -  everything else     -  5700   490   8.6%      -         -
+      Nothing else stands out.
+      """
+}
+
+// Half of all the prepaid orders are hits, but only 40% of those that are left.
+test "a cause's rate is that of the records that it would take" {
+  expect by_flags(orders).breakdown(20, limits: RateLimits(lowest: 0.45)).text() == """
+    1,000 records, 164 hits (16.4%)
+    #  description      fits  size  hits   rate  extra  strength
+    1  weekend           200   200   110  55.0%   96.5      13.2
+    -  everything else     -   800    54   6.8%      -         -
+    Nothing else stands out.
+    """
+  expect by_flags(orders).breakdown(20, limits: RateLimits(lowest: 0.4)).text() == """
+    1,000 records, 164 hits (16.4%)
+    #  description      fits  size  hits   rate  extra  strength
+    1  weekend           200   200   110  55.0%  106.0      13.2
+    2  prepaid           140   100    40  40.0%   38.0       9.4
+    -  everything else     -   700    14   2.0%      -         -
+    Nothing else stands out.
+    """
+}
