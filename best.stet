@@ -5,7 +5,7 @@ part proofs/best
 
 import ./condition { Condition, includes }
 import ./dataset { Dataset }
-import ./rate_limits { is_within }
+import ./rate_limits { has_rate_within }
 import ./score { Direction, exact_score }
 import ./search { Options }
 
@@ -48,7 +48,7 @@ pub spec fn qualifies(dataset: Dataset, description: [Condition], options: Optio
   dataset.offers_in_order(description)
     and 1 <= description.size <= options.max_conditions
     and dataset.count_fitting(description) >= options.min_size
-    and is_within(
+    and has_rate_within(
       dataset.count_fitting_hits(description),
       dataset.count_fitting(description),
       options.limits,

@@ -8,7 +8,7 @@ import ./best { Description, is_made_from_fewer }
 import ./cause { Criteria }
 import ./condition { Condition }
 import ./dataset { Dataset }
-import ./rate_limits { is_within }
+import ./rate_limits { has_rate_within }
 import ./score { Direction, exact_score }
 import ./search { Options }
 import ./strength
@@ -46,7 +46,7 @@ spec fn qualifies(
   dataset.offers_in_order(description)
     and 1 <= description.size <= criteria.max_conditions
     and size_among(dataset, left, description) >= criteria.min_size
-    and is_within(
+    and has_rate_within(
       hits_among(dataset, left, description),
       size_among(dataset, left, description),
       criteria.limits,

@@ -30,12 +30,20 @@ pub fn RateLimits.new(lowest: F64 = 0.0, highest: F64 = 1.0) -> RateLimits fails
 // A quotient rounds just as a written number does, so 7 / 100 is exactly 0.07. Multiplying the
 // limit by the size would be wrong, since 0.07 * 100 comes out just over 7.
 pub fn RateLimits.allow(self, hits: Size, size: Size) -> Bool {
-  claim result == is_within(hits, size, self)
+  claim result == has_rate_within(hits, size, self)
 
   @lowest <= F64(hits) / F64(size) <= @highest
 }
 
-pub spec fn is_within(hits: Int, size: Int, limits: RateLimits) -> Bool {
-  rate = F64(hits) / F64(size)
-  limits.lowest <= rate and rate <= limits.highest
+// A proof's numbers have no bounds, but any count of records is a Size.
+pub spec fn has_rate_within(hits: Int, size: Int, limits: RateLimits) -> Bool {
+  opaque
+  0 <= hits <= 1 << 56
+    and 0 <= size <= 1 << 56
+    and limits.lowest <= F64(hits) / F64(size) <= limits.highest
+}
+
+// So a caller who sets no limit never loses a group, however its rate rounds.
+pub proof fn no_limits_allow_any_group(hits: Size, size: Size) {
+  claim if hits <= size and size > 0 { has_rate_within(hits, size, no_limits) }
 }

@@ -13,7 +13,7 @@ import ./dataset { Dataset }
 import ./leaders { Leader, Leaders, Rank, outranks }
 import ./members { is_ascending }
 import ./overlaps { Overlaps }
-import ./rate_limits { RateLimits }
+import ./rate_limits { RateLimits, has_rate_within }
 import ./score { Counts, Direction, Scoring, exact_score }
 
 pub data Options {

@@ -75,6 +75,7 @@ proof fn Search.score_is_kept(
 ) {
   require @is_over(index, dataset), spells(index, positions, description)
   claim @count(positions, true) + @count(positions, false) == dataset.count_fitting(description)
+  claim @count(positions, true) == dataset.count_fitting_hits(description)
   claim @score_of(positions) == best.score_of(dataset, description, @options.direction)
 
   @side_is_kept(index, dataset, positions, description, true)

@@ -271,7 +271,7 @@ proof fn Search.longer_scores_more(self, description: [Int]) {
   claim every rank: Rank {
     if @is_listable(rank) and is_subset(description, rank.description) {
       if is_subset(rank.description, description) {
-        rank.score == @score_of(description)
+        rank.score == @score_of(description) and @has_rate_allowed(description)
       } else {
         rank.score > @score_of(description)
       }
@@ -325,7 +325,7 @@ proof fn Search.listable_when_it_beats_shorter(self, description: [Int], sorted:
   require is_ascending(sorted), is_subset(sorted, description), is_subset(description, sorted)
   require @is_description(description), 1 <= sorted.size <= @options.max_conditions
   require @count(description, true) + @count(description, false) >= @options.min_size
-  require @score_of(description) > 0
+  require @score_of(description) > 0, @has_rate_allowed(description)
 
   spec own = Rank { score: @score_of(description), description: sorted }
   claim @is_cover_of(@everything, [])
