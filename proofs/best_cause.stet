@@ -46,9 +46,6 @@ proof fn scores_above_nothing(
   spec empty = Description { conditions: [] }
   prove is_made_from_fewer(empty.conditions, description)
   prove size_among(dataset, left, empty.conditions) == left.size
-  prove if size_among(dataset, left, description) == 0 {
-    hits_among(dataset, left, description) == 0
-  }
 }
 
 pub spec fn are_options_for(options: Options, criteria: Criteria) -> Bool {
