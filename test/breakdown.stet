@@ -1,7 +1,7 @@
 // Breaks down 250,000 records that fail for three unrelated reasons, and then pure noise. It
 // checks each row against the records, and compares the time with that of a search.
 import random
-import subgroups { Breakdown, Study }
+import subgroups { Breakdown, RateLimits, Study }
 
 const record_count = 250_000
 
@@ -34,7 +34,7 @@ fn records() -> List<Record> {
   })
 }
 
-fn break_down(all: [Record], is_hit: fn(Record) -> Bool) -> Breakdown {
+fn break_down(all: [Record], is_hit: fn(Record) -> Bool, lowest: F64 = 0.0) -> Breakdown {
   var study = Study.new(all, is_hit)
   eighths = List.filled_by(7, at => F64(at + 1) / 8.0)
   for at in 0..10 {
@@ -43,10 +43,11 @@ fn break_down(all: [Record], is_hit: fn(Record) -> Bool) -> Breakdown {
   }
 
   study.add_category("customer", record => "{record.id / 40}")
+  limits = RateLimits(lowest)
   start = Clock.monotonic()
-  _ = study.search(min_size: 30)
+  _ = study.search(min_size: 30, limits: limits)
   searched = Clock.monotonic()
-  breakdown = study.breakdown(min_size: 30)
+  breakdown = study.breakdown(min_size: 30, limits: limits)
   (search_time, time) = (searched - start, Clock.monotonic() - searched)
   Console.print("{breakdown}\nThat took {time}, and a search took {search_time}.")
 
@@ -73,4 +74,9 @@ fn main() {
   }
 
   if break_down(all, record => record.is_unlucky).rows.size != 1 { panic("noise has no causes") }
+
+  // A limit that nothing reaches is the slowest, since there are no leaders to prune by.
+  if break_down(all, record => record.is_faulty, lowest: 0.9).rows.size != 1 {
+    panic("no group should reach the limit")
+  }
 }

@@ -182,3 +182,38 @@ test "a cause's rate is that of the records that it would take" {
     Nothing else stands out.
     """
 }
+
+data Sale { week: Int, app: Text, has_failed: Bool }
+
+// Other apps fail 2% of the time. App 5.0 broke in week 7, and was a little unlucky from week 4.
+fn sales_in(week: Int) -> List<Sale> {
+  failures = [2, 2, 2, 7, 7, 6, 75, 75][week - 1]
+  List.filled_by(250, at => Sale { week, app: "5.0", has_failed: at < failures })
+    + List.filled_by(12_250, at => Sale { week, app: "4.9", has_failed: at < 245 })
+}
+
+test "a lowest rate finds the week in which an app broke" {
+  sales = List.filled_by(8, at => at + 1).flat_map(week => sales_in(week))
+  var study = Study.new(sales, sale => sale.has_failed)
+  study.add_category("app", sale => sale.app)
+  study.add_number("week", sale => F64(sale.week))
+  diluted = study.breakdown(20).rows[0]
+  expect diluted.description() == `app = "5.0" and week >= 4` and diluted.rate() == 0.136
+
+  sharp = study.breakdown(20, limits: RateLimits(lowest: 0.25)).rows[0]
+  expect sharp.description() == `app = "5.0" and week >= 7` and sharp.rate() == 0.3
+}
+
+test "the README's limit leaves out the weekend" {
+  numbers = List.filled_by(700, n => n)
+  var study = Study.new(numbers, n => (n % 4 >= 2 and n % 7 >= 5) or n % 25 == 0)
+  study.add_number("amount", n => F64(n % 4 * 50))
+  study.add_flag("weekend", n => n % 7 >= 5)
+  study.add_category("region", n => ["north", "south", "west"][n % 3])
+  expect study.search(min_size: 20, top: 3, limits: RateLimits(lowest: 0.6)).text() == """
+    700 records, 124 hits (17.7%)
+    #  description                size  hits    rate  excess  overlap
+    1  amount >= 100 and weekend   100   100  100.0%    82.3  -
+    2  amount >= 50 and weekend    150   102   68.0%    75.4  100 in #1
+    """
+}
