@@ -46,6 +46,20 @@ A row takes the records that fit its description and that no earlier row took. D
 - *Extra* is how many more hits the row took than it would have at the last row's rate.
 - *Strength* is a found cause's excess, without its sign, divided by half the square root of (hits × misses ÷ records), all among the records that were left. The divisor is how far a random half of them would usually stray. **Strength is a rough guard against chance, and no proof of a cause.**
 
+## Limits on the rate
+A search and a breakdown can take a lowest rate, a highest rate or both. Import `RateLimits` beside `Study`, and give each limit as a share from 0 to 1, so 60% is `0.6` and 0.03% is `0.0003`. For the same study, `study.search(min_size: 20, top: 3, limits: RateLimits(lowest: 0.6))` prints:
+```text
+700 records, 124 hits (17.7%)
+#  description                size  hits    rate  excess  overlap
+1  amount >= 100 and weekend   100   100  100.0%    82.3  -
+2  amount >= 50 and weekend    150   102   68.0%    75.4  100 in #1
+```
+A group outside the limits isn't listed, and the next best move up if there are any. Exactly a limit is within it, going by the group's `rate()` and not by how that prints. The limits mean the same in every direction, and if the lowest is above the highest, no group is within them.
+
+Limits only leave groups out. A longer description still has to score better than each shorter one made from its conditions, even one that's outside the limits. That's why `amount >= 150 and weekend` doesn't take the third place: it's at 100%, but scores less than `weekend`.
+
+In a breakdown, a cause's rate is that of the records that it would take. A group outside the limits takes nothing, and doesn't count for `More causes are left.` Your known descriptions and the last row are listed whatever their rate.
+
 ## Calls
 | Call | What it does |
 |-|-|
@@ -53,8 +67,9 @@ A row takes the records that fit its description and that no earlier row took. D
 | `add_number(name, number_of, cuts: :bands(8))` | Offers `name >= cut` and `name < cut`, and two of those make a range. `:bands(n)` cuts the records into n bands, or one for each value if there are fewer, and `:at([50.0, 150.0])` uses your own cuts. |
 | `add_category(name, category_of)` | Offers `name = "value"` for each value. Even ids will do. |
 | `add_flag(name, flag_of)` | Offers `name` and `not name`. |
-| `search(min_size, top: 10, max_conditions: 3, direction: :higher)` | Returns a `Report`. `:lower` looks for rates below the rest's, and `:either` for both. |
-| `breakdown(min_size, max_causes: 10, max_conditions: 3, direction: :higher, min_strength: 5, known: [])` | Returns a `Breakdown`. `known` is a list of descriptions, each a list of conditions. They don't count toward `max_causes`. |
+| `search(min_size, top: 10, max_conditions: 3, direction: :higher, limits: RateLimits())` | Returns a `Report`. `:lower` looks for rates below the rest's, and `:either` for both. |
+| `breakdown(min_size, max_causes: 10, max_conditions: 3, direction: :higher, min_strength: 5, known: [], limits: RateLimits())` | Returns a `Breakdown`. `known` is a list of descriptions, each a list of conditions. They don't count toward `max_causes`. |
+| `RateLimits(lowest: 0.0, highest: 1.0)` | Makes limits on the rate. It fails with `NotARate` if either isn't from 0 to 1, or is NaN. |
 | `matching(conditions)` | Returns the positions of the records that fit a description, which may come from a study of other records. |
 | `conditions()` | Lists the conditions that a search combines. |
 
@@ -62,7 +77,7 @@ A feature's function may return none. That record then meets only `name is missi
 
 A search only tries the cuts that it's offered. Bands are of about equal size, so `:bands(8)` doesn't usually set the top 1% apart. If such values may matter, use `:at`. Equal values stay together, so where a number is nearly always 0, the other records share the bands that are left.
 
-A `Report` has the `size` and `hits` of all the records, how many descriptions were `scored`, and the `groups`, best first. A `Group` has its `conditions`, `description()`, `size`, `hits`, `rate()` and `excess`, and `shared[i]` is how many records it shares with `groups[i]`. There may be fewer than `top` groups, since each has to differ from the rest, and to score better than every shorter description made from its conditions.
+A `Report` has the `size` and `hits` of all the records, how many descriptions were `scored`, and the `groups`, best first. A `Group` has its `conditions`, `description()`, `size`, `hits`, `rate()` and `excess`, and `shared[i]` is how many records it shares with `groups[i]`. There may be fewer than `top` groups, since each has to be within any limits, to differ from the rest, and to score better than every shorter description made from its conditions.
 
 A `Breakdown` has the `size` and `hits` of all the records, `has_more` for its last line, and the `rows`, which end with everything else. A `Row` has its `conditions`, `description()`, `fits`, `size`, `hits`, `rate()`, `positions`, `extra` and `strength`. What a row lacks is none: the rate if it took nothing, the strength if it wasn't found, and the extra if the last row took nothing. The last row has no conditions, fits, extra or strength.
 
@@ -73,17 +88,20 @@ On one core, a million records with 20 features took about 1 s and 330 MB where 
 
 A breakdown makes one search for each cause, and one more to tell whether any are left. That last one is often on pure noise, and so the slowest. It also copies the features of the records that are left. With three causes, a million records with 20 features took 3 s and 480 MB, and ten million took 48 s and 4.9 GB.
 
+Limits that leave out the best groups make a search slower, since it has weaker leaders to prune by, or none. The million records with a clear cause then took 3 s, about as long as noise. It matters most with several kinds of id: a million records with six, each with 10,000 values, took 10 s with a limit that only one group reached, and 0.1 s without.
+
 Time grows exponentially with `max_conditions`, and the overlaps grow with the square of `top`. Fine bands are costly too: with three conditions, ten times the cuts can take a thousand times as long. One number in a million records took 0.3 s with `:bands(100)`, and 97 s with `:bands(1000)`.
 
 ## What's proved
-- **The list is the best one.** A search returns what trying every description would: the `top` best of those that qualify, or all of them if there are fewer, best first and none twice. So skipping a branch never costs a group. A description qualifies if it combines from 1 to `max_conditions` of the study's `conditions()`, has at least `min_size` records, and scores better than every shorter description made from its conditions, including the empty one. best.stet says this in full, with the order of ties.
+- **The list is the best one.** A search returns what trying every description would: the `top` best of those that qualify, or all of them if there are fewer, best first and none twice. So skipping a branch never costs a group. A description qualifies if it combines from 1 to `max_conditions` of the study's `conditions()`, has at least `min_size` records and a rate within your limits, and scores better than every shorter description made from its conditions, including the empty one. best.stet says this in full, with the order of ties.
 - **Counts.** Each group's size, hits and overlaps, and the report's totals, equal what filtering the study by the descriptions gives. `matching` returns just the records that fit, in order, and fails only for a feature that's unknown or of another kind.
 - **The study has your values.** It holds exactly what your functions return for each record, and adding a feature leaves the others alone. Adding one fails only for a name that's taken or a NaN, and then changes nothing.
 - **A listed group differs** from the records outside it, in the direction that you asked for.
+- **Your limits hold.** The `rate()` of every listed group and every found cause is within them. The limits 0 and 1 leave no group out. `RateLimits` keeps the numbers that you give it, and fails just when one isn't from 0 to 1.
 - **The conditions.** `conditions()` has both sides of each cut and flag, each category, and `is missing` where a value is, once each and in order. `:at` gives exactly your cuts.
 - **All the bands.** `:bands(n)` gives n bands, or one for each distinct value if there are fewer, and no band is empty.
 - **A breakdown counts each record once.** Every record is in exactly one row, the first whose description it fits. Each row's fits, size, hits and ascending positions are right, and the sizes and hits add up to the totals. Your known descriptions come first, in your order, and the call fails just when one is empty or has a feature that's unknown or of another kind.
-- **Each found cause is the best one** for the records that were left, among all descriptions of the whole study's conditions. It takes at least `min_size` records, and its exact strength is at least `min_strength`. A breakdown finds at most `max_causes`, and fewer only if nothing that's left both qualifies and is strong enough. `has_more` says whether something does. best_cause.stet says this in full.
+- **Each found cause is the best one** for the records that were left, among all descriptions of the whole study's conditions that qualify there, limits included. It takes at least `min_size` records, and its exact strength is at least `min_strength`. A breakdown finds at most `max_causes`, and fewer only if nothing that's left both qualifies and is strong enough. `has_more` says whether something does. best_cause.stet says this in full.
 
 The report also tests each group's size and shorter descriptions as it runs, and would panic if one broke the rules. It's proved that those tests never fail.
 
@@ -92,6 +110,7 @@ The report also tests each group's size and shorter descriptions as it runs, and
 **Only tested:**
 - Where `:bands(n)` puts its cuts, and so how even the bands are. The list is proved to be the best for the cuts that were chosen.
 - That the order of the records doesn't change the answer, apart from their positions.
+- That a rate which is exactly a decimal limit, such as 7 in 100 and `0.07`, comes out as the same float. The proofs compare the floats.
 - `excess`, `rate()`, the numbers in a row's `extra` and `strength`, the printed text, the default arguments, and which `Problem` a call fails with.
 - That a printed rate reads as 0% only if there are no hits, and as 100% only if there are no misses. How many places one rate needs is proved, but taking the most for a table and printing them are only tested.
 - That branches really are skipped. test/large.stet searches a million records, test/breakdown.stet times a breakdown of 250,000, test/ids.stet times a search by ids, and test/bands.stet times the choice of many bands.
