@@ -93,19 +93,27 @@ Limits that leave out the best groups make a search slower, since it has weaker 
 Time grows exponentially with `max_conditions`, and the overlaps grow with the square of `top`. Fine bands are costly too: with three conditions, ten times the cuts can take a thousand times as long. One number in a million records took 0.3 s with `:bands(100)`, and 97 s with `:bands(1000)`.
 
 ## What's proved
-- **The list is the best one.** A search returns what trying every description would: the `top` best of those that qualify, or all of them if there are fewer, best first and none twice. So skipping a branch never costs a group. A description qualifies if it combines from 1 to `max_conditions` of the study's `conditions()`, has at least `min_size` records and a rate within your limits, and scores better than every shorter description made from its conditions, including the empty one. best.stet says this in full, with the order of ties.
+A description *qualifies* if all of these hold:
+- It combines from 1 to `max_conditions` of the study's `conditions()`.
+- It has at least `min_size` records, and a rate within your limits.
+- It scores above 0, and better than every shorter description made from its conditions, even one that's outside your limits.
+
+The proofs promise the best of those that qualify. So `No group stands out.` and `Nothing else stands out.` don't prove that no group has a rate within your limits. One may lose to a shorter description that isn't listed either, or need a cut that wasn't offered, or be too weak for a breakdown.
+
+- **The list is the best one.** A search returns the `top` best descriptions that qualify, or all of them if there are fewer, best first and none twice. So skipping a branch never costs a group. best.stet says this in full, with the order of ties.
 - **Counts.** Each group's size, hits and overlaps, and the report's totals, equal what filtering the study by the descriptions gives. `matching` returns just the records that fit, in order, and fails only for a feature that's unknown or of another kind.
 - **The study has your values.** It holds exactly what your functions return for each record, and adding a feature leaves the others alone. Adding one fails only for a name that's taken or a NaN, and then changes nothing.
-- **A listed group differs** from the records outside it, in the direction that you asked for.
+- **A listed group's rate differs** from that of the records outside it, in the direction that you asked for. The difference may be tiny, or due to chance.
 - **Your limits hold.** The `rate()` of every listed group and every found cause is within them. The limits 0 and 1 leave no group out. `RateLimits` keeps the numbers that you give it, and fails just when one isn't from 0 to 1.
-- **The conditions.** `conditions()` has both sides of each cut and flag, each category, and `is missing` where a value is, once each and in order. `:at` gives exactly your cuts.
-- **All the bands.** `:bands(n)` gives n bands, or one for each distinct value if there are fewer, and no band is empty.
+- **The conditions.** `conditions()` has both sides of each cut and flag, each category, and `is missing` for each feature that some record lacks, once each and in order. `:at` gives exactly your cuts.
+- **All the bands.** `:bands(n)` gives n bands, or one for each distinct value if there are fewer, and no band is empty. A program that passes an n under 2 panics.
 - **A breakdown counts each record once.** Every record is in exactly one row, the first whose description it fits. Each row's fits, size, hits and ascending positions are right, and the sizes and hits add up to the totals. Your known descriptions come first, in your order, and the call fails just when one is empty or has a feature that's unknown or of another kind.
-- **Each found cause is the best one** for the records that were left, among all descriptions of the whole study's conditions that qualify there, limits included. It takes at least `min_size` records, and its exact strength is at least `min_strength`. A breakdown finds at most `max_causes`, and fewer only if nothing that's left both qualifies and is strong enough. `has_more` says whether something does. best_cause.stet says this in full.
+- **Each found cause is the best one** that qualifies, counting only the records that were left. It takes at least `min_size` of them, and its exact strength is at least `min_strength`. best_cause.stet says this in full.
+- **A breakdown doesn't stop early.** It finds `max_causes` causes, or fewer only if nothing that's left both qualifies and is strong enough. `has_more` says whether something does.
 
-The report also tests each group's size and shorter descriptions as it runs, and would panic if one broke the rules. It's proved that those tests never fail.
+A search also checks each group's size and shorter descriptions as it runs, and would panic if one broke the rules. It's proved that those checks never fail.
 
-**Where the proofs stop.** They're about calls that return, so they don't limit time or memory, or rule out every panic. They're about functions of yours that have no effects. They're checked for the record types that this package uses, and a claim of your own about a call has them checked for yours.
+**Where the proofs stop.** They say what a call returns. They don't limit its time or memory, or rule out every panic. They assume that the functions you pass only work out a value, and don't read a clock or a file, say. They've been run for the record types in this package. To have them run for your own type, write a claim about one of your calls.
 
 **Only tested:**
 - Where `:bands(n)` puts its cuts, and so how even the bands are. The list is proved to be the best for the cuts that were chosen.
