@@ -17,6 +17,7 @@
 11. A found cause has at least the least strength. Exactly that much is enough, and rounding never decides.
 12. Every listed group, and every found cause, has a rate within my limits, and exactly a limit is within it. A cause's rate is that of the records that it takes. My known descriptions and the last row may have any rate.
 13. Limits only leave groups out, and the next best move up. With no limits, no group is left out for its rate, and a program that sets none has nothing new to pass or to handle.
+14. Among equal scores, the shorter description comes first, and among those of equal length, the one with fewer records, in every direction. In a breakdown, that goes by the records that a cause would take.
 
 ## Other rules
 - A number with no more distinct values than bands is cut at every value but the lowest. Otherwise each edge starts at an equal share of the records, rounded down, and goes to the nearest place where the value changes, or the lower of two. Records whose value is missing play no part.
@@ -24,7 +25,7 @@
 - A chosen cut is the lowest value of its band, less any decimal places that make no difference to the records.
 - Infinities are ordinary numbers, and -0 is 0.
 - Names of features and categories are compared exactly. An empty name is a category, and isn't missing.
-- Among equal scores, the shorter description comes first, and then the one whose conditions come first in `conditions()`: features in the order they were added, `>=` before `<` with cuts ascending, categories by their bytes, a flag before its `not`, and `is missing` last. A description's own conditions are in that order too.
+- Among descriptions with equal scores, lengths and sizes, the first is the one whose conditions come first in `conditions()`: features in the order they were added, `>=` before `<` with cuts ascending, categories by their bytes, a flag before its `not`, and `is missing` last. A description's own conditions are in that order too.
 - A limit is compared with the float that `rate()` returns, with no tolerance. So 7 hits in 100 are exactly `0.07`, and 1 in 3 is exactly `1.0 / 3.0`, but 3 in 10 are under `0.1 + 0.2`. If both limits are refused, the failure is about the lowest.
 - Two descriptions that happen to cover the same records can both be listed. Their overlap shows it.
 - All the rates of a printed report or breakdown, the heading's too, have the most decimal places that any of them needs. That goes by a rate's exact distance from 0% or 100%, whichever is nearer: one place for 1% or more, two down to exactly 0.1%, three down to exactly 0.01%, and so on. Exactly 0% or 100% needs one.

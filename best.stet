@@ -56,7 +56,8 @@ pub spec fn qualifies(dataset: Dataset, description: [Condition], options: Optio
     and beats_all_shorter(dataset, description, options.direction)
 }
 
-// The higher score wins, then the shorter description, and then the first condition that differs.
+// The higher score wins, then the shorter description, then the one with fewer records, and then
+// the first condition that differs.
 pub spec fn is_better(
   dataset: Dataset,
   a: [Condition],
@@ -67,6 +68,8 @@ pub spec fn is_better(
   (score_a, score_b) = (score_of(dataset, a, direction), score_of(dataset, b, direction))
   if score_a != score_b { return score_a > score_b }
   if a.size != b.size { return a.size < b.size }
+  (size_a, size_b) = (dataset.count_fitting(a), dataset.count_fitting(b))
+  if size_a != size_b { return size_a < size_b }
   any at in 0..a.size {
     identical(a[..at], b[..at]) and dataset.comes_before(a[at], b[at])
   }

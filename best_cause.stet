@@ -71,6 +71,8 @@ spec fn is_better(
   score_b = score_among(dataset, left, b, direction)
   if score_a != score_b { return score_a > score_b }
   if a.size != b.size { return a.size < b.size }
+  (size_a, size_b) = (size_among(dataset, left, a), size_among(dataset, left, b))
+  if size_a != size_b { return size_a < size_b }
   any at in 0..a.size {
     identical(a[..at], b[..at]) and dataset.comes_before(a[at], b[at])
   }

@@ -98,10 +98,11 @@ fn choices(items: [Int], most: Int) -> List<List<Int>> {
 }
 
 pub fn model_groups(cases: [Case], conditions: [Condition], query: Query) -> List<Group> {
-  var scores = Map<List<Int>, Int>()
+  var scores = Map<List<Int>, Int>(), sizes = Map<List<Int>, Int>()
   for choice in choices(List.filled_by(conditions.size, at => at), query.max_conditions) {
     group = fitting(cases, choice.map(at => conditions[at]))
     if group.size < query.min_size { continue }
+    sizes[choice] = group.size
     excess = scaled_excess(cases, group)
     scores[choice] = match query.direction {
       :higher => excess
@@ -121,7 +122,7 @@ pub fn model_groups(cases: [Case], conditions: [Condition], query: Query) -> Lis
   })
 
   listed.sort()
-  listed.sort_by(choice => (-scores[choice], choice.size))
+  listed.sort_by(choice => (-scores[choice], choice.size, sizes[choice]))
   best = listed.first_items(query.top).map(choice => choice.map(at => conditions[at]))
   best.map(description => {
     group = fitting(cases, description)
@@ -331,4 +332,20 @@ test "the order of the cases doesn't matter" (seed: u32, direction: Direction, i
 
   // The text tells -0 from 0, which == doesn't.
   expect search(cases, query).text() == before.text()
+}
+
+fn standings(report: Report) -> List<(F64, Int, Size)> {
+  report.groups.map(group => (group.excess.abs(), group.conditions.size, group.size))
+}
+
+test "which way round a flag is written doesn't decide how large a listed group is" (
+  seed: u32,
+  top: Few,
+  direction: Direction,
+) {
+  var rng = random.new(seed)
+  cases = random_cases(edit rng, 30)
+  opposites = cases.map(case => Case { ..case, a: case.a.map(a => not a), b: not case.b })
+  query = Query { min_size: 2, top, max_conditions: 3, direction }
+  expect standings(search(opposites, query)) == standings(search(cases, query))
 }
