@@ -29,7 +29,7 @@ fn main() {
 2  amount >= 50 and weekend    150   102   68.0%    75.4  100 in #1
 3  weekend                     200   104   52.0%    68.6  150 in #2
 ```
-A *hit* is a record that has the outcome. A group's score is its *excess*: its size times the amount by which its rate is above the overall rate, which is how many more hits it has than you'd expect. The last column names the better group that holds the most of this one's records. Rates get more decimal places where one of them is very near 0% or 100%, as in `0.024%`. demo/main.stet is a longer example.
+A *hit* is a record that has the outcome. A group's score is its *excess*: its size times the amount by which its rate is above the overall rate, which is how many more hits it has than you'd expect. Among equal scores, the shorter description comes first, and then the group with fewer records. The last column names the better group that holds the most of this one's records. Rates get more decimal places where one of them is very near 0% or 100%, as in `0.024%`. demo/main.stet is a longer example.
 
 ## Separate causes
 Those three groups are variants of one cause. A *breakdown* counts each record once, so it goes on to other causes if there are any. For the same study, `study.breakdown(min_size: 20)` prints:

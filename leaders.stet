@@ -2,8 +2,9 @@
 
 part proofs/leaders
 
-// A description is its conditions' positions in the index, in ascending order.
-pub data Leader { score: i128, description: List<Size> }
+// A description is its conditions' positions in the index, in ascending order. `size` is how many
+// records fit it.
+pub data Leader { score: i128, size: Int, description: List<Size> }
 
 // The list is best first.
 pub type Leaders { pub readonly room: Size, pub readonly list: List<Leader> }
@@ -13,14 +14,17 @@ pub type Leaders { pub readonly room: Size, pub readonly list: List<Leader> }
   }
 
 // A leader as proofs see it, or a description that could be one.
-pub spec data Rank { score: Int, description: List<Int> }
+pub spec data Rank { score: Int, size: Int, description: List<Int> }
 
-pub spec fn Leader.rank(self) -> Rank { Rank { score: @score, description: @description } }
+pub spec fn Leader.rank(self) -> Rank {
+  Rank { score: @score, size: @size, description: @description }
+}
 
 pub spec fn outranks(a: Rank, b: Rank) -> Bool {
   opaque
   if a.score != b.score { return a.score > b.score }
   if a.description.size != b.description.size { return a.description.size < b.description.size }
+  if a.size != b.size { return a.size < b.size }
   any at in 0..a.description.size {
     a.description[..at] == b.description[..at] and a.description[at] < b.description[at]
   }
@@ -65,5 +69,6 @@ fn ranks_before(a: Leader, b: Leader) -> Bool {
 
   if a.score != b.score { return a.score > b.score }
   if a.description.size != b.description.size { return a.description.size < b.description.size }
+  if a.size != b.size { return a.size < b.size }
   a.description < b.description
 }

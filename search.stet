@@ -280,8 +280,9 @@ fn Search.try_adding(
     longer = (description + [candidate.condition]).sorted()
     proof @listable_when_it_beats_shorter(extended, longer)
     if @beats_shorter(score, @everything, longer, description.size, proof_only([])) {
-      prove @is_listable(Rank { score, description: longer })
-      progress.leaders.offer(Leader { score, description: longer })
+      leader = Leader { score, size: counts.size(), description: longer }
+      prove @is_listable(leader.rank())
+      progress.leaders.offer(leader)
     }
   }
 

@@ -138,7 +138,7 @@ proof fn Search.beating_is_kept(
 }
 
 spec fn Search.is_rank_of(self, index: Index, rank: Rank, description: [Condition]) -> Bool {
-  spells(index, rank.description, description) and rank.score == @score_of(rank.description)
+  spells(index, rank.description, description) and rank == @rank_of(rank.description)
 }
 
 proof fn Search.qualifying_is_kept(
@@ -229,7 +229,7 @@ proof fn Search.leaders_are_best(
   } by {
     @index_has_enough(index, dataset, other.conditions)
     spec positions = positions_of(index, other.conditions)
-    spec rank = Rank { score: @score_of(positions), description: positions }
+    spec rank = @rank_of(positions)
     @qualifying_is_kept(index, dataset, rank, other.conditions)
     prove every at, leader in leaders.list {
       (if leader.rank() == rank { identical(listed[at], other.conditions) })

@@ -92,6 +92,8 @@ proof fn ranking_is_kept(
   require remainder.is_gathered_from(dataset, left)
   claim if best.is_better(remainder, a, b, direction) { is_better(dataset, left, a, b, direction) }
 
+  counts_are_kept(remainder, dataset, left, a)
+  counts_are_kept(remainder, dataset, left, b)
   score_is_kept(remainder, dataset, left, a, direction)
 }
 

@@ -327,7 +327,7 @@ proof fn Search.listable_when_it_beats_shorter(self, description: [Int], sorted:
   require @count(description, true) + @count(description, false) >= @options.min_size
   require @score_of(description) > 0, @has_rate_allowed(description)
 
-  spec own = Rank { score: @score_of(description), description: sorted }
+  spec own = Rank { ..@rank_of(description), description: sorted }
   claim @is_cover_of(@everything, [])
   claim @is_listable(own) == @beats(own.score, [], sorted, sorted.size - 1)
   claim every rank: Rank {

@@ -43,6 +43,11 @@ spec fn Search.score_of(self, description: [Int]) -> Int {
   exact_score(size, hits, overall.hits + overall.misses, overall.hits, @scoring.direction)
 }
 
+spec fn Search.rank_of(self, description: [Int]) -> Rank {
+  size = @count(description, true) + @count(description, false)
+  Rank { score: @score_of(description), size, description }
+}
+
 spec fn Search.has_rate_allowed(self, description: [Int]) -> Bool {
   hits = @count(description, true)
   has_rate_within(hits, hits + @count(description, false), @options.limits)
@@ -81,7 +86,7 @@ spec fn Search.is_listable(self, rank: Rank) -> Bool {
     and 1 <= description.size <= @options.max_conditions
     and @count(description, true) + @count(description, false) >= @options.min_size
     and @has_rate_allowed(description)
-    and rank.score == @score_of(description)
+    and rank == @rank_of(description)
     and @beats_all_shorter(description)
 }
 
