@@ -118,3 +118,34 @@ test "a printed description reads back with any character in it" {
     }
   }
 }
+
+// A flag with this name is set on 100 records, of which 90 are hits, and not on 900, with 10.
+fn flagged(name: Str) -> Study<Int> {
+  var study = Study.new(thousand, record => record < 90 or record >= 990)
+  study.add_flag(name, record => record < 100)
+  study
+}
+
+const thousand: List<Int> = List.filled_by(1000, record => record)
+
+test "a flag named everything else isn't read as a breakdown's last row" {
+  study = flagged("everything else")
+  expect study.breakdown(20).text() == """
+    1,000 records, 100 hits (10.0%)
+    #  description        fits  size  hits   rate  extra  strength
+    1  "everything else"   100   100    90  90.0%   88.9      16.9
+    -  everything else       -   900    10   1.1%      -         -
+    Nothing else stands out.
+    """
+  expect study.search(20, direction: :lower).groups[0].description() == `not "everything else"`
+}
+
+test "a name with no-break spaces isn't read as two conditions" {
+  name = "a\u{a0}and\u{a0}b"
+  expect flagged(name).breakdown(20).rows[0].description() == "\"{name}\""
+}
+
+test "a name with ordinary spaces has no quotes" {
+  name = each("new customer", "everything else too")
+  expect flagged(name).breakdown(20).rows[0].description() == name
+}
