@@ -1,6 +1,7 @@
 // A reader filters by the description that's printed, so it has to say what was counted.
 import json
-import subgroups { Condition, Group, Report, Study, Test }
+import subgroups { Condition, Group, Problem, Report, Study, Test }
+import unicode
 
 test "a category with an invisible mark isn't printed as another category" {
   cities = ["Haifa", "Haifa", "Haifa\u{200f}"]
@@ -15,11 +16,11 @@ test "a flag's name isn't read as two conditions" {
   expect study.search(min_size: 1).groups[0].description() == `not "signed and insured"`
 }
 
-// Splits a description at each space that isn't inside quotes.
+// Splits a description at each space that isn't inside quotes. To a reader, all kinds look alike.
 fn words_of(description: Str) -> List<Text> {
   var words: List<Text> = [""], is_quoted = false, is_escaped = false
   for character in description.chars {
-    if character == ' ' and not is_quoted {
+    if character.is_space() and not is_quoted {
       words.push("")
       continue
     }
@@ -60,8 +61,11 @@ fn expect_reads_back(conditions: [Condition]) {
   group = Group { conditions, size: 1, hits: 0, excess: 0.0, shared: [] }
   row = Report { size: 1, hits: 0, groups: [group], scored: 0 }.text().lines()[2]
   printed = row.trim_prefix("1  ").trim_suffix("     1     0  0.0%     0.0  -")
-  expect printed == group.description()
-  expect words_of(printed).split_where(word => word == "and").map(words => read_condition(words))
+  expect printed == unicode.pad_end(group.description(), "description".size)
+  expect printed != "everything else"
+  expect words_of(group.description())
+      .split_where(word => word == "and")
+      .map(words => read_condition(words))
     == conditions
 }
 
@@ -88,6 +92,8 @@ const awkward_words: List<Text> = [
   "not",
   "is",
   "missing",
+  "everything",
+  "else",
   ">=",
   "<",
   "=",
@@ -102,6 +108,7 @@ test "a printed description reads back where its names look like descriptions" {
     expect_reads_back(every_kind(name, name))
     for second in awkward_words {
       expect_reads_back(every_kind("{name} {second}", name))
+      expect_reads_back([Condition { feature: "{name} {second}", test: :flag_is(true) }])
       for third in awkward_words {
         expect_reads_back(every_kind("{name} {second} {third}", name))
       }
@@ -113,7 +120,7 @@ test "a printed description reads back with any character in it" {
   set_time_limit(120s)
   for code in 0..0x11_0000 {
     character = Char.of(u32(code)) else continue
-    if code < 0x2100 or character.is_unsafe_to_print() {
+    if code < 0x2100 or character.is_space() or character.is_unsafe_to_print() {
       expect_reads_back(every_kind("a{character}", "a{character}"))
     }
   }
@@ -148,4 +155,20 @@ test "a name with no-break spaces isn't read as two conditions" {
 test "a name with ordinary spaces has no quotes" {
   name = each("new customer", "everything else too")
   expect flagged(name).breakdown(20).rows[0].description() == name
+}
+
+test "a problem quotes those two kinds of name too, and no others" {
+  (name, printed) = each(
+    ("everything else", `"everything else"`),
+    ("a\u{a0}b", "\"a\u{a0}b\""),
+    ("a\u{3000}", "\"a\u{3000}\""),
+    ("a\tb", `"a\tb"`),
+    ("everything else too", "everything else too"),
+    ("late or lost", "late or lost"),
+  )
+
+  expect Problem.duplicate_feature(name).text() == "there's already a feature named {printed}"
+  expect Problem.not_a_number(name, 7).text().starts_with("{printed} is NaN in record 7")
+  expect Problem.cut_is_not_a_number(name).text() == "a cut for {printed} is NaN"
+  expect Problem.unknown_feature(name).text() == "there's no feature named {printed}"
 }
