@@ -29,7 +29,7 @@
 - A limit is compared with the float that `rate()` returns, with no tolerance. So 7 hits in 100 are exactly `0.07`, and 1 in 3 is exactly `1.0 / 3.0`, but 3 in 10 are under `0.1 + 0.2`. If both limits are refused, the failure is about the lowest.
 - Two descriptions that happen to cover the same records can both be listed. Their overlap shows it.
 - All the rates of a printed report or breakdown, the heading's too, have the most decimal places that any of them needs. That goes by a rate's exact distance from 0% or 100%, whichever is nearer: one place for 1% or more, two down to exactly 0.1%, three down to exactly 0.01%, and so on. Exactly 0% or 100% needs one.
-- A category is printed as a JSON string, with control characters and direction marks escaped. So is a feature's name if it could be misread without quotes, as in `not "signed and insured"`.
+- A category is printed as a JSON string, with control characters and direction marks escaped. So is a feature's name if it could be misread without quotes, as in `not "signed and insured"`. That includes the name `everything else`, and one with any white space other than the ordinary space. Those two kinds are also quoted in every `Problem`. Inside the quotes, a no-break space is printed as it is.
 - A known description is kept and printed as it was given, with its conditions in my order. It may have cuts and categories that the study doesn't offer. As in `matching`, no record meets a cut that's NaN.
 - If several known descriptions are refused, the failure is about the first. They're checked even if no records are left for them, or the study has none.
 - A row that took nothing has the extra 0, unless the last row took nothing too.

@@ -4,7 +4,7 @@ part breakdown_text, proofs/breakdown
 
 import ./best_cause { has_cause, hits_among, is_next_cause, size_among }
 import ./cause { Criteria }
-import ./condition { Condition }
+import ./condition { Condition, everything_else }
 import ./dataset { Dataset, Problem }
 import ./selection { Selection }
 

@@ -6,7 +6,7 @@ import unicode
 import ./printing
 
 pub fn Row.description(self) -> Text {
-  if @conditions.is_empty() { "everything else" } else { printing.description(@conditions) }
+  if @conditions.is_empty() { everything_else } else { printing.description(@conditions) }
 }
 
 // The share of the row's records that are hits, or none if it took nothing.

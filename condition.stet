@@ -2,6 +2,9 @@
 
 import json
 
+// How a breakdown's last row is described.
+pub const everything_else = "everything else"
+
 // What a record has for one feature.
 pub type Value = number(F64) | category(Str) | flag(Bool) | missing
 
@@ -65,10 +68,23 @@ pub Condition is Shown {
 // Says whether a feature's name is clear without quotes.
 fn is_plain(name: Str) -> Bool {
   words = name.split(' ').list()
-  words[0] != "not"
+  not is_lookalike(name)
+    and words[0] != "not"
     and words.last_items(2) is not ["is", "missing"]
     and not words.any(word => word is "" | "and" | "or" | "=" | "<" | ">=")
     and not name.char_list().any(character => character == '"' or character.is_unsafe_to_print())
+}
+
+// Says whether a name looks like a breakdown's last row, or has white space that could be taken for
+// the ordinary space.
+fn is_lookalike(name: Str) -> Bool {
+  name == everything_else
+    or name.char_list().any(character => character.is_space() and character != ' ')
+}
+
+// Writes a feature's name for a message, where it can't be taken for part of a description.
+pub fn name_in_message(name: Str) -> Text {
+  if is_lookalike(name) { quoted(name) } else { name }
 }
 
 // Writes a JSON string. It also escapes the characters that a report's table would drop or replace.
