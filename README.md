@@ -46,6 +46,15 @@ A row takes the records that fit its description and that no earlier row took. D
 - *Extra* is how many more hits the row took than it would have at the last row's rate.
 - *Strength* is a found cause's excess, without its sign, divided by half the square root of (hits × misses ÷ records), all among the records that were left. The divisor is how far a random half of them would usually stray. **Strength is a rough guard against chance, and no proof of a cause.**
 
+Strength also misses small groups. However high its rate, a cause needs `min_strength` times that divisor in excess hits, which is about 545 in a million records with 5% hits. So if all of 500 gift orders among them fail, a search lists `gift` first, but its excess is only 475, and a breakdown says `Nothing else stands out.` To find such a group, lower the least strength, and set a [lowest rate](#limits-on-the-rate) to keep out the large groups that chance would then let in. `study.breakdown(min_size: 20, min_strength: 4, limits: RateLimits(lowest: 0.9))` prints:
+```text
+1,000,000 records, 50,000 hits (5.0%)
+#  description      fits    size   hits    rate  extra  strength
+1  gift              500     500    500  100.0%  475.2       4.4
+-  everything else     -  999500  49500    5.0%      -         -
+Nothing else stands out.
+```
+
 ## Limits on the rate
 A search and a breakdown can take a lowest rate, a highest rate or both. Import `RateLimits` beside `Study`, and give each limit as a share from 0 to 1, so 60% is `0.6` and 0.03% is `0.0003`. For the same study, `study.search(min_size: 20, top: 3, limits: RateLimits(lowest: 0.6))` prints:
 ```text

@@ -217,3 +217,29 @@ test "the README's limit leaves out the weekend" {
     2  amount >= 50 and weekend    150   102   68.0%    75.4  100 in #1
     """
 }
+
+test "the README's small group that always fails needs a lower least strength" {
+  set_time_limit(120s)
+  positions = List.filled_by(1_000_000, order => order)
+  var study = Study.new(positions, order => order < 50_000)
+  study.add_flag("gift", order => order < 500)
+  expect listed(study.search(20)) == ["gift: 475.0"]
+  expect study.breakdown(20).rows.size == 1
+  expect study.breakdown(min_size: 20, min_strength: 4, limits: RateLimits(lowest: 0.9)).text()
+    == """
+      1,000,000 records, 50,000 hits (5.0%)
+      #  description      fits    size   hits    rate  extra  strength
+      1  gift              500     500    500  100.0%  475.2       4.4
+      -  everything else     -  999500  49500    5.0%      -         -
+      Nothing else stands out.
+      """
+}
+
+test "the README's cause needs about 545 excess hits" {
+  set_time_limit(120s)
+  gifts = each(573, 574)  // Their excess is 544.35 or 545.3.
+  positions = List.filled_by(1_000_000, order => order)
+  var study = Study.new(positions, order => order < 50_000)
+  study.add_flag("gift", order => order < gifts)
+  expect study.breakdown(20).rows.size == 1 + Int(gifts == 574)
+}
