@@ -3,11 +3,11 @@
 part proofs/selection
 
 // Picks some of the positions in 0..total.
-pub type Selection { pub readonly total: Size, words: List<u64> }
+pub type Selection { pub readonly total: Size, pub readonly words: List<u64> }
   claim @words.size == (@total + 63) / 64
   claim every record in @total..64 * @words.size { not has_bit(@words[record / 64], record % 64) }
 
-spec fn has_bit(word: u64, at: Int) -> Bool { 0 <= at < 64 and ((word >> at) & 1) == 1 }
+pub spec fn has_bit(word: u64, at: Int) -> Bool { 0 <= at < 64 and ((word >> at) & 1) == 1 }
 
 pub spec fn Selection.picks(self, record: Int) -> Bool {
   0 <= record < 64 * @words.size and has_bit(@words[record / 64], record % 64)
@@ -39,7 +39,18 @@ pub fn Selection.of(total: Size, is_picked: fn(Int) -> Bool) -> Selection {
   Selection { total, words }
 }
 
-inline fn with_bit(word: u64, at: Int, is_set: Bool) -> u64 {
+pub fn Selection.of_words(total: Size, take words: List<u64>) -> Selection {
+  proved require words.size == (total + 63) / 64
+  proved require every record in total..64 * words.size {
+    not has_bit(words[record / 64], record % 64)
+  }
+
+  claim result.total == total and result.words == words
+
+  Selection { total, words }
+}
+
+pub inline fn with_bit(word: u64, at: Int, is_set: Bool) -> u64 {
   require 0 <= at < 64
   claim every bit in 0..64 {
     has_bit(result, bit) == (has_bit(word, bit) or (bit == at and is_set))
