@@ -5,7 +5,7 @@ part proofs/cover
 import ./column { Column }
 import ./condition { Condition, Test, accepts, includes }
 import ./dataset { Dataset }
-import ./members { Members, either_list_counts, is_ascending, is_rare }
+import ./members { Members, is_ascending, is_rare }
 import ./score { Counts }
 import ./selection { Selection }
 
@@ -32,14 +32,16 @@ pub fn Cover.count_shared(self, other: Cover) -> Counts {
   Counts { hits: @hits.count_shared(other.hits), misses: @misses.count_shared(other.misses) }
 }
 
-// Lists the records if there are few, with negative numbers for the misses.
-pub fn Cover.few_records(self) -> List<Int>? {
-  claim if result is some(records) { @is_listed_by(records) }
+pub data Lists { hits: [Size], misses: [Size] }
 
+// Returns the records if they're stored as lists, as those of a rare category are.
+pub fn Cover.lists(self) -> Lists? {
   :sparse(hits) = @hits else return none
   :sparse(misses) = @misses else return none
-  hits.map(hit => Int(hit)) + misses.map(miss => -1 - miss)
+  Lists { hits, misses }
 }
+
+pub fn Cover.is_rare(self) -> Bool { @hits is :sparse(_) and @misses is :sparse(_) }
 
 // The conditions that enough records meet, in the dataset's order, and the cover of each.
 pub data Index { overall: Counts, conditions: List<Condition>, covers: List<Cover> }

@@ -79,6 +79,16 @@ pub fn Members.intersection(self, other: Members) -> Members {
   }
 }
 
+pub fn Members.bits(self, total: Size) -> Selection {
+  proved require @is_out_of(total)
+  claim result.total == total and every record in 0..total { result.picks(record) == @has(record) }
+
+  match self {
+    :dense(bits) => bits
+    :sparse(list) => Selection.of(total, record => is_in(list, record))
+  }
+}
+
 fn is_in(list: [Size], record: Size) -> Bool {
   claim if is_ascending(list) { result == list.has(record) }
 

@@ -1,114 +1,88 @@
-// Finds the small sets that share enough records with a group, by looking up the group's records.
-// Comparing it with each set would take time for every pair of ids, though few pairs ever meet.
+// Finds the records that a group shares with each of many small sets, by looking up the group's
+// records. Comparing it with each set would take time for every pair of ids, though few pairs meet.
 
 import ./members { is_ascending }
 
-// Says that the set at this position has this record.
-data Entry { record: Int, set: Size }
-
-// A set that's none is too large to list, so it may share records with any group.
+// `sets_of` lists the sets that have each record. It's large, and may never be needed, so it's
+// empty until it is. `found` is scratch space, with a list for each set.
 pub type Overlaps {
-  pub readonly sets: ProofOnly<List<List<Int>?>>,
-  unlisted: List<Size>,
-  entries: List<Entry>,
+  pub readonly sets: List<[Size]>,
+  pub readonly total: Size,
+  sets_of: List<List<Size>>,
+  found: List<List<Size>>,
 }
-  claim lists_the_nones(@unlisted, @sets) and has_entries_for(@entries, @sets)
-  claim every j in 0..@entries.size {
-    every i in 0..j { @entries[i].record <= @entries[j].record }
+  claim every set in @sets {
+    is_ascending(set) and every record in set { record < @total }
+  }
+  claim @sets_of.is_empty() or (@sets_of.size == @total and is_inverse(@sets_of, @sets))
+  claim @found.size == @sets.size and every list in @found { list.is_empty() }
+
+spec fn is_inverse(sets_of: [List<Size>], sets: [[Size]]) -> Bool {
+  every record, own in sets_of {
+    is_ascending(own)
+      and (every set in own { set < sets.size })
+      and every set, records in sets { own.has(set) == records.has(record) }
+  }
+}
+
+// The positions of those records that a set has.
+pub spec fn positions_in(set: [Int], records: [Int]) -> [Int] {
+  range_list(0, records.size).filter(at => set.has(records[at]))
+}
+
+pub fn Overlaps.of(take sets: List<[Size]>, total: Size) -> Overlaps {
+  proved require every set in sets {
+    is_ascending(set) and every record in set { record < total }
   }
 
-spec fn lists_the_nones(positions: [Int], sets: [List<Int>?]) -> Bool {
-  is_ascending(positions)
-    and (every set in positions { 0 <= set < sets.size })
-    and every set, listed in sets { positions.has(set) == (listed is none) }
+  claim identical(result.sets, old sets) and result.total == total
+
+  found = List.filled(sets.size, List<Size>())
+  Overlaps { sets, total, sets_of: [], found }
 }
 
-spec fn has_entries_for(entries: [Entry], sets: [List<Int>?]) -> Bool {
-  (every entry in entries { entry.set < sets.size and sets[entry.set] is not none })
-    and every set, listed in sets {
-      if listed is some(records) {
-        every record in records { has_entry(entries, record, set) }
-      }
-    }
-}
-
-spec fn has_entry(entries: [Entry], record: Int, set: Int) -> Bool {
-  any entry in entries { entry.record == record and entry.set == set }
-}
-
-pub fn Overlaps.of(sets: [List<Int>?]) -> Overlaps {
-  claim identical(result.sets, sets)
-
-  var unlisted = List<Size>(), entries = List<Entry>()
-  for set, listed in sets {
-    if listed is some(records) {
-      entries.append(records.map(record => Entry { record, set }))
-    } else {
-      unlisted.push(set)
-    }
-  }
-
-  entries.sort_by_int(entry => entry.record)
-  Overlaps { sets: proof_only(sets), unlisted, entries }
-}
-
-// Returns the positions after `after` of the sets that may have at least `least` of these records,
-// and at least one.
-pub fn Overlaps.sharing(self, records: [Int], least: Size, after: Size) -> List<Size> {
-  claim is_ascending(result) and every set in result { after < set < @sets.size }
+// For each set after `after` that has any of these records, returns their positions.
+pub fn Overlaps.sharing(edit self, records: [Size], after: Size) -> Map<Size, List<Size>> {
+  proved require every record in records { record < @total }
+  claim identical(@sets, old @sets) and @total == old @total
+  claim every set, _ in result { after < set < @sets.size and not @sets[set].is_empty() }
   claim every set in after + 1..@sets.size {
-    if @sets[set] is some(own) {
-      if records.count(record => own.has(record)) >= max(least, 1) { result.has(set) }
-    } else {
-      result.has(set)
+    (result.get(set) else []) == positions_in(@sets[set], records)
+  }
+
+  if @sets_of.is_empty() { @sets_of = inverted(@sets, @total) }
+
+  // Finding all the lists first lets the reads of memory overlap.
+  lists = records.map(record => @sets_of[record][..])
+  var met = List<Size>()
+  for at, sets in lists {
+    for set in reverse sets {
+      if set <= after { break }
+      if @found[set].is_empty() { met.push(set) }
+      @found[set].push(at)
     }
   }
 
-  shared = @count_shared(records)
-  found = @unlisted + shared.keys().filter(set => shared[set] >= least)
-  prove found.all_distinct(set => set)
-  found.filter(set => set > after).sorted()
-}
-
-// Counts the records that each listed set has, and leaves out the sets that have none.
-fn Overlaps.count_shared(self, records: [Int]) -> Map<Size, Int> {
-  claim @counts_all(result, records)
-
-  var shared = Map<Size, Int>()
-  for done, record in records {
-    invariant @counts_all(shared, records[..done])
-
-    spec before = shared
-    entries = @entries_of(record)
-    for at, entry in entries {
-      invariant every set, _ in shared { set < @sets.size and @sets[set] is not none }
-      invariant every set in 0..@sets.size {
-        (shared.get(set) else 0)
-          >= min(before.get(set) else 0, done) + Int(has_entry(entries[..at], record, set))
-      }
-
-      shared.increment(entry.set)
-    }
+  var shared = Map<Size, List<Size>>()
+  for set in met {
+    shared[set] = copy @found[set]
+    @found[set].clear()
   }
 
   shared
 }
 
-spec fn Overlaps.counts_all(self, shared: Map<Size, Int>, records: [Int]) -> Bool {
-  (every set, _ in shared { set < @sets.size and @sets[set] is not none })
-    and every set, listed in @sets {
-      if listed is some(own) {
-        (shared.get(set) else 0) >= records.count(record => own.has(record))
-      }
-    }
-}
-
-fn Overlaps.entries_of(self, record: Int) -> [Entry] {
-  claim every entry in result { @entries.has(entry) }
-  claim every entry in @entries {
-    if entry.record == record { result.has(entry) }
+fn inverted(sets: [[Size]], total: Size) -> List<List<Size>> {
+  proved require every set in sets {
+    is_ascending(set) and every record in set { record < total }
   }
 
-  rest = @entries[@entries.partition_point(entry => entry.record < record)..]
-  rest[..rest.find_where(entry => entry.record > record) else rest.size]
+  claim result.size == total and is_inverse(result, sets)
+
+  var sets_of = List.filled(total, List<Size>())
+  for set, records in sets {
+    for record in records { sets_of[record].push(set) }
+  }
+
+  sets_of
 }

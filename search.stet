@@ -6,13 +6,12 @@ part proofs/search, proofs/pruning, proofs/answer
 import ./best
 import ./condition { Condition, includes }
 import ./cover {
-  Cover, Index, count_on_side, is_worth_trying, lists_share_as_covers_do, records_with,
-  sides_add_up, stands_for,
+  Cover, Index, count_on_side, is_worth_trying, records_with, sides_add_up, stands_for,
 }
 import ./dataset { Dataset }
 import ./leaders { Leader, Leaders, Rank, outranks }
+import ./lookup { Lookup }
 import ./members { is_ascending }
-import ./overlaps { Overlaps }
 import ./rate_limits { RateLimits, has_rate_within }
 import ./score { Counts, Direction, Scoring, exact_score }
 
@@ -41,8 +40,12 @@ type Progress { leaders: Leaders, scored: Size = 0 }
 // list by.
 data Node { counts: Counts, to_beat: i128 }
 
-// A condition, and the node that adding it led to.
-data Branch { condition: Size, node: Node }
+// The records that a part of the search counts among. It starts with them all, and goes on with
+// just a rare branch's, which its covers then number by their positions in these lists.
+data Scope { total: Counts, hits: ProofOnly<List<Int>>, misses: ProofOnly<List<Int>> }
+
+// A condition, its cover within the scope, and the node that adding it led to.
+data Branch { condition: Size, cover: read Cover, node: Node }
 
 pub fn run(dataset: Dataset, options: Options) -> Found {
   claim best.is_best_list(dataset, result.descriptions, options)
@@ -57,9 +60,18 @@ pub fn run(dataset: Dataset, options: Options) -> Found {
 
   var progress = Progress { leaders: Leaders.new(options.top) }
   root = Node { counts: index.overall, to_beat: 0 }
-  candidates = List.filled_by(index.covers.size, condition => Branch { condition, node: root })
+  scope = Scope {
+    total: index.overall,
+    hits: proof_only(search.records(true)),
+    misses: proof_only(search.records(false)),
+  }
+
+  candidates = List.filled_by(index.covers.size, condition => {
+    Branch { condition, cover: index.covers[condition], node: root }
+  })
+
   proof search.starts_at_root(root, candidates)
-  search.refine([], root, search.everything, candidates, edit progress)
+  search.refine([], root, search.everything, scope, candidates, edit progress)
   descriptions =
     progress.leaders.list.map(leader => leader.description.map(at => index.conditions[at]))
   proof search.leaders_are_best(index, dataset, progress.leaders, descriptions)
@@ -73,6 +85,7 @@ fn Search.refine(
   description: [Size],
   node: Node,
   cover: Cover,
+  scope: Scope,
   candidates: [Branch],
   edit progress: Progress,
 ) {
@@ -143,73 +156,51 @@ fn Search.refine(
   }
 
   branches.sort_by(branch => -@scoring.score(branch.node.counts))
-  overlaps = Overlaps.of(branches.map(branch => @covers[branch.condition].few_records()))
+  covers = branches.map(branch => branch.cover)
+  var lookup: Lookup? = none
   for at, branch in branches {
-    invariant every rank: Rank {
-      if @is_owed(rank, progress.leaders) { @is_owed(rank, old progress.leaders) }
-    }
-
-    // A branch settles all that has its condition, so the later ones needn't add that again.
-    invariant every rank: Rank {
-      if @is_owed(rank, progress.leaders) and is_under(rank, description, candidates) {
-        is_left_to(rank, description, branches[at..])
-      }
-    }
-
-    spec longer = description + [branch.condition]
-    prove every rank: Rank {
-      if @is_listable(rank) and is_shorter(longer, rank.description) {
-        @is_within(rank, branch.node)
-      }
-    } by {
-      @longer_is_within(rank, branch.node, longer)
-    }
-
     if not @is_promising(branch.node, progress.leaders) { continue }
-    narrower = cover.intersection(@covers[branch.condition])
-    proof @later_branches_are_candidates(description, branches, at)
-    partners = @partners(narrower, branches, at, overlaps, proof_only(longer))
+    longer = description + [branch.condition]
+    narrower = cover.intersection(branch.cover)
 
-    // allow(deep-input): each level adds a condition, and the caller limits those.
-    @refine(description + [branch.condition], branch.node, narrower, partners, edit progress)
+    // A rare branch tries all that has its condition, but for what an earlier rare one has tried.
+    // So the others needn't add any rare condition, nor that of an earlier branch.
+    if branch.cover.is_rare() {
+      if lookup is none { lookup = Lookup.of(covers, scope.total) }
+      edit made = lookup else panic("it was just made")
+      @refine_rare(longer, narrower, scope, branches, at, edit made, edit progress)
+    } else {
+      partners = branches[at + 1..].filter(other => not other.cover.is_rare())
+
+      // allow(deep-input): each level adds a condition, and the caller limits those.
+      @refine(longer, branch.node, narrower, scope, partners, edit progress)
+    }
   }
 }
 
-// Returns the branches after this one that may leave enough of its cover's records. `chosen` is
-// the description that has that cover.
-fn Search.partners(
+// Refines the description of the rare branch at `at`, in a scope that has only its records.
+fn Search.refine_rare(
   self,
+  description: [Size],
   cover: Cover,
+  scope: Scope,
   branches: [Branch],
   at: Size,
-  overlaps: Overlaps,
-  chosen: ProofOnly<List<Size>>,
-) -> List<Branch> {
-  proved require at < branches.size and branches.all_distinct(branch => branch.condition)
-  proved require @is_cover_of(cover, chosen) and @are_overlaps_of(overlaps, branches)
-  claim result.all_distinct(branch => branch.condition)
-  claim every branch in result { branches[at + 1..].has(branch) }
-  claim every rank: Rank {
-    if @is_listable(rank) and is_under(rank, chosen, branches[at + 1..]) {
-      is_under(rank, chosen, result)
-    }
+  edit lookup: Lookup,
+  edit progress: Progress,
+) {
+  node = branches[at].node
+  group = cover.lists() else panic("a part of a list is a list")
+  parts = lookup.common_parts(group) + lookup.rare_parts(group, at, @options.min_size)
+  partners = parts.map(part => Branch { ..branches[part.position], cover: part.cover })
+  inner = Scope {
+    total: node.counts,
+    hits: proof_only(group.hits.map(hit => scope.hits[hit])),
+    misses: proof_only(group.misses.map(miss => scope.misses[miss])),
   }
 
-  records = cover.few_records() else return copy branches[at + 1..]
-  positions = overlaps.sharing(records, @options.min_size, at)
-  prove every rank: Rank {
-    every later in at + 1..branches.size {
-      if @is_listable(rank) and is_subset(chosen + [branches[later].condition], rank.description) {
-        positions.has(later)
-      }
-    }
-  } by {
-    if overlaps.sets[later] is some(own) {
-      @lists_share_enough(rank, chosen, cover, records, branches[later].condition, own)
-    }
-  }
-
-  positions.map(later => branches[later])
+  // allow(deep-input): each level adds a condition, and the caller limits those.
+  @refine(description, node, Cover.everything(inner.total), inner, partners, edit progress)
 }
 
 // Offers the longer description to the leaders. Returns none if nothing that has all its conditions
@@ -244,7 +235,7 @@ fn Search.try_adding(
 
   sibling = candidate.node
   to_beat = max(node.to_beat, sibling.to_beat)
-  added = @covers[candidate.condition]
+  added = candidate.cover
 
   spec extended = description + [candidate.condition]
   proof @count_added(cover, description, candidate.condition)
@@ -286,7 +277,7 @@ fn Search.try_adding(
     }
   }
 
-  Branch { condition: candidate.condition, node: Node { counts, to_beat: max(to_beat, score) } }
+  Branch { ..candidate, node: Node { counts, to_beat: max(to_beat, score) } }
 }
 
 // Says whether some part of a group could both join the leaders and score more than to_beat.

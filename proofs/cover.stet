@@ -28,37 +28,6 @@ pub spec fn is_worth_trying(condition: Condition, dataset: Dataset, min_size: In
   dataset.offers(condition) and dataset.count_fitting([condition]) >= min_size
 }
 
-pub spec fn Cover.is_listed_by(self, records: [Int]) -> Bool {
-  opaque
-  @hits is :sparse(hits)
-    and @misses is :sparse(misses)
-    and records == hits.map(hit => Int(hit)) + misses.map(miss => -1 - miss)
-}
-
-pub proof fn lists_share_as_covers_do(
-  a: Cover,
-  b: Cover,
-  of_a: [Int],
-  of_b: [Int],
-  overall: Counts,
-) {
-  require a.is_out_of(overall), b.is_out_of(overall), a.is_listed_by(of_a), b.is_listed_by(of_b)
-  claim of_a.count(record => of_b.has(record))
-    == range_list(0, overall.hits).count(record => a.hits.has(record) and b.hits.has(record))
-      + range_list(0, overall.misses).count(record => a.misses.has(record) and b.misses.has(record))
-
-  either_list_counts(a.hits, b.hits, overall.hits)
-  either_list_counts(a.misses, b.misses, overall.misses)
-  if a.hits is :sparse(hits) and a.misses is :sparse(misses) {
-    prove every hit in hits { of_b.has(hit) == b.hits.has(hit) }
-    prove every miss in misses { of_b.has(-1 - miss) == b.misses.has(miss) }
-    prove hits.map(hit => Int(hit)).count(record => of_b.has(record))
-      == hits.count(hit => b.hits.has(hit))
-    prove misses.map(miss => -1 - miss).count(record => of_b.has(record))
-      == misses.count(miss => b.misses.has(miss))
-  }
-}
-
 spec fn lists_code(records: [Int], codes: [u32?], code: Int) -> Bool {
   is_ascending(records)
     and (every record in records { 0 <= record < codes.size })

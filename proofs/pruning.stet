@@ -370,29 +370,3 @@ proof fn Search.later_branches_are_candidates(
   claim @is_description(longer)
   claim every later in branches[at + 1..] { @is_candidate(later, longer) }
 }
-
-// A condition that shares too few records with a description can't be listed together with it.
-proof fn Search.lists_share_enough(
-  self,
-  rank: Rank,
-  description: [Int],
-  cover: Cover,
-  records: [Int],
-  condition: Size,
-  added: [Int],
-) {
-  require @is_cover_of(cover, description), cover.is_listed_by(records)
-  require condition < @covers.size, @covers[condition].is_listed_by(added)
-  claim if @is_listable(rank) and is_subset(description + [condition], rank.description) {
-    records.count(record => added.has(record)) >= max(@options.min_size, 1)
-  }
-
-  @count_added(cover, description, condition)
-  lists_share_as_covers_do(cover, @covers[condition], records, added, @scoring.overall)
-  @counts_fall(description + [condition], rank.description)
-
-  // What's listed beats the empty description, so it has a record even if the minimum is 0.
-  @empty_scores_nothing()
-  @listable_beats(rank, [])
-  unfold @is_listable(rank)
-}

@@ -132,13 +132,6 @@ spec fn Search.is_branch(self, branch: Branch, description: [Int]) -> Bool {
     and @is_node_of(branch.node, description + [branch.condition])
 }
 
-spec fn Search.are_overlaps_of(self, overlaps: Overlaps, branches: [Branch]) -> Bool {
-  overlaps.sets.size == branches.size and every at, branch in branches {
-    branch.condition < @covers.size
-      and if overlaps.sets[at] is some(records) { @covers[branch.condition].is_listed_by(records) }
-  }
-}
-
 spec fn adds(branches: [Branch], condition: Int) -> Bool {
   any branch in branches { branch.condition == condition }
 }
