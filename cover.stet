@@ -107,7 +107,7 @@ pub fn Index.of(dataset: Dataset, min_size: Size) -> Index {
         }
       }
 
-      cover = Cover { hits: of_hits.passing(test), misses: of_misses.passing(test) }
+      cover = cover_of(test, of_hits, of_misses)
       proof cover_counts_its_records(cover, dataset, Condition { feature, test })
       if cover.hits.count() + cover.misses.count() < min_size { continue }
       conditions.push(Condition { feature, test })
@@ -118,15 +118,29 @@ pub fn Index.of(dataset: Dataset, min_size: Size) -> Index {
   Index { overall: Counts { hits: hits.size, misses: misses.size }, conditions, covers }
 }
 
-// A feature's values for just the hits, or just the misses. The records of all its rare categories
-// are found in one pass, since there may be as many of those as there are records.
-type Side { column: Column, rare: Map<Text, List<Size>> }
-  claim every name, records in @rare { lists_category(records, @column, name) }
+// The hits and misses are both lists or both bits, since a search treats rare covers differently.
+fn cover_of(test: Test, of_hits: Side, of_misses: Side) -> Cover {
+  claim of_hits.is_picked_by(result.hits, test) and of_misses.is_picked_by(result.misses, test)
+
+  if test is :equals(name)
+      and of_hits.lists.get(name) is some(hits)
+      and of_misses.lists.get(name) is some(misses)
+      and is_rare(hits.size + misses.size, of_hits.column.size() + of_misses.column.size()) {
+    return Cover { hits: :sparse(hits), misses: :sparse(misses) }
+  }
+
+  Cover { hits: of_hits.passing(test), misses: of_misses.passing(test) }
+}
+
+// A feature's values for just the hits, or just the misses. The records of all its categories are
+// found in one pass, since there may be as many of those as there are records.
+type Side { column: Column, lists: Map<Text, List<Size>> }
+  claim every name, records in @lists { lists_category(records, @column, name) }
 
 fn Side.of(take column: Column) -> Side {
   claim identical(result.column, column)
 
-  var rare = Map<Text, List<Size>>()
+  var lists = Map<Text, List<Size>>()
   if column is :categories(categories) {
     var records_of = List.filled(categories.names.size, List<Size>())
     for record, code in categories.codes {
@@ -137,20 +151,20 @@ fn Side.of(take column: Column) -> Side {
       if code is some(at) { records_of[at].push(record) }
     }
 
-    for at, records in take records_of {
-      if is_rare(records.size, column.size()) { rare[categories.names[at]] = records }
-    }
+    for at, records in take records_of { lists[categories.names[at]] = records }
   }
 
-  Side { column, rare }
+  Side { column, lists }
+}
+
+spec fn Side.is_picked_by(self, members: Members, test: Test) -> Bool {
+  members.is_out_of(@column.size()) and every record in 0..@column.size() {
+    members.has(record) == accepts(test, @column.value(record))
+  }
 }
 
 fn Side.passing(self, test: Test) -> Members {
-  claim result.is_out_of(@column.size())
-  claim every record in 0..@column.size() {
-    result.has(record) == accepts(test, @column.value(record))
-  }
+  claim @is_picked_by(result, test)
 
-  if test is :equals(name) and @rare.get(name) is some(records) { return :sparse(records) }
   :dense(@column.select(test) else panic("a column takes its own tests"))
 }

@@ -1,4 +1,4 @@
-// A set of records that's stored as a list if it's very small, and otherwise as bits. With bits
+// A set of records that's stored as a list if it's small, and otherwise as bits. With bits
 // alone, a feature such as a customer's id would take time and memory for every pair of a customer
 // and a record.
 
@@ -30,8 +30,9 @@ pub spec fn is_ascending(list: [Int]) -> Bool {
   }
 }
 
-// Below about this share of the records, looking each one up is faster than counting all the bits.
-pub fn is_rare(count: Size, total: Size) -> Bool { count <= total / 256 }
+// Below about this share of the records, it's faster to search a group by itself than to count all
+// the bits for each of its parts.
+pub fn is_rare(count: Size, total: Size) -> Bool { count <= total / 32 }
 
 pub fn Members.count(self) -> Size {
   claim every total: Size {
