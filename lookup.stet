@@ -4,7 +4,7 @@
 import ./cover { Cover, Lists }
 import ./grid { Grid }
 import ./members { Members }
-import ./overlaps { Overlaps }
+import ./overlaps { Overlaps, list_at, positions_in }
 import ./score { Counts }
 
 // `common` has the positions of the covers that aren't rare, and the grids have their records.
@@ -20,6 +20,9 @@ pub type Lookup {
 
 // What the cover at a position has of a group, whose records are numbered by their positions.
 pub data Part { position: Size, cover: Cover }
+
+// How many records a part needs to be of any use, and how many of them have to be hits.
+pub data Least { size: Size, hits: Size }
 
 pub fn Lookup.of(covers: [read Cover], total: Counts) -> Lookup {
   common = List.filled_by(covers.size, at => Size(at)).filter(at => not covers[at].is_rare())
@@ -45,23 +48,27 @@ pub fn Lookup.common_parts(self, group: Lists) -> List<Part> {
   })
 }
 
-// Returns a part for each rare cover after `after` that has at least min_size of the group's
-// records, and at least one. They're in order, so that the records' order changes nothing.
-pub fn Lookup.rare_parts(edit self, group: Lists, after: Size, min_size: Size) -> List<Part> {
+// Returns a part for each rare cover after `after` that has enough of the group's records, and at
+// least one. They're in order, so that the records' order changes nothing.
+pub fn Lookup.rare_parts(edit self, group: Lists, after: Size, least: Least) -> List<Part> {
   hits = @rare_hits.sharing(group.hits, after)
+
+  // Hits are usually few, so this often saves most of the work.
+  if least.hits > 0 and hits.all((_, shared) => shared.size < least.hits) { return [] }
   misses = @rare_misses.sharing(group.misses, after)
-  met = hits.keys() + misses.keys().filter(position => not hits.has(position))
-  met
-    .filter(
-      position => (hits.get(position)?.size else 0) + (misses.get(position)?.size else 0)
-        >= min_size
-    )
-    .sorted()
-    .map(position => Part {
-      position,
-      cover: Cover {
-        hits: :sparse(hits.get(position) else []),
-        misses: :sparse(misses.get(position) else []),
-      },
-    })
+
+  var met = hits.keys() + misses.keys().filter(position => not hits.has(position))
+  met.retain(position => {
+    hit_count = list_at(hits, position).size
+    hit_count >= least.hits and hit_count + list_at(misses, position).size >= least.size
+  })
+
+  met.sort()
+  met.map(position => Part {
+    position,
+    cover: Cover {
+      hits: :sparse(copy list_at(hits, position)),
+      misses: :sparse(copy list_at(misses, position)),
+    },
+  })
 }

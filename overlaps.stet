@@ -47,7 +47,7 @@ pub fn Overlaps.sharing(edit self, records: [Size], after: Size) -> Map<Size, Li
   claim identical(@sets, old @sets) and @total == old @total
   claim every set, _ in result { after < set < @sets.size and not @sets[set].is_empty() }
   claim every set in after + 1..@sets.size {
-    (result.get(set) else []) == positions_in(@sets[set], records)
+    list_at(result, set) == positions_in(@sets[set], records)
   }
 
   if @sets_of.is_empty() { @sets_of = inverted(@sets, @total) }
@@ -71,6 +71,9 @@ pub fn Overlaps.sharing(edit self, records: [Size], after: Size) -> Map<Size, Li
 
   shared
 }
+
+// A set that's left out of what `sharing` returns has none of the records.
+pub fn list_at(shared: Map<Size, List<Size>>, set: Size) -> [Size] { shared.get(set) else [] }
 
 fn inverted(sets: [[Size]], total: Size) -> List<List<Size>> {
   proved require every set in sets {

@@ -10,7 +10,7 @@ import ./cover {
 }
 import ./dataset { Dataset }
 import ./leaders { Leader, Leaders, Rank, outranks }
-import ./lookup { Lookup }
+import ./lookup { Least, Lookup }
 import ./members { is_ascending }
 import ./rate_limits { RateLimits, has_rate_within }
 import ./score { Counts, Direction, Scoring, exact_score }
@@ -191,7 +191,8 @@ fn Search.refine_rare(
 ) {
   node = branches[at].node
   group = cover.lists() else panic("a part of a list is a list")
-  parts = lookup.common_parts(group) + lookup.rare_parts(group, at, @options.min_size)
+  least = Least { size: @options.min_size, hits: @fewest_hits(node, progress.leaders) }
+  parts = lookup.common_parts(group) + lookup.rare_parts(group, at, least)
   partners = parts.map(part => Branch { ..branches[part.position], cover: part.cover })
   inner = Scope {
     total: node.counts,
@@ -291,6 +292,31 @@ fn Search.is_promising(self, node: Node, leaders: Leaders) -> Bool {
   @scoring.best_within(node.counts, @options.min_size) is some(bound)
     and bound > node.to_beat
     and leaders.could_admit(bound)
+}
+
+// Returns the fewest hits that a part of a group needs to be promising.
+fn Search.fewest_hits(self, node: Node, leaders: Leaders) -> Size {
+  claim every rank: Rank {
+    if @is_owed(rank, leaders) and @is_within(rank, node) {
+      @count(rank.description, true) >= result
+    }
+  }
+
+  var low: Size = 0, high = node.counts.hits
+  while low < high {
+    decreases high - low
+    invariant every rank: Rank {
+      if @is_owed(rank, leaders) and @is_within(rank, node) {
+        @count(rank.description, true) >= low
+      }
+    }
+
+    hits = (low + high) / 2
+    part = Node { ..node, counts: Counts { ..node.counts, hits } }
+    if @is_promising(part, leaders) { high = hits } else { low = hits + 1 }
+  }
+
+  low
 }
 
 // Says whether a condition removed only records that were helping the score. Whatever is added
