@@ -52,10 +52,11 @@ pub fn Overlaps.sharing(edit self, records: [Size], after: Size) -> Map<Size, Li
 
   if @sets_of.is_empty() { @sets_of = inverted(@sets, @total) }
 
-  // Finding all the lists first lets the reads of memory overlap.
+  // The lists are scattered in memory, so they're found first, and fetched ahead of their turn.
   lists = records.map(record => @sets_of[record][..])
   var met = List<Size>()
   for at, sets in lists {
+    if lists.get(at + 16) is some(later) { later.prefetch(later.size - 1) }
     for set in reverse sets {
       if set <= after { break }
       if @found[set].is_empty() { met.push(set) }
