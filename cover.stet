@@ -34,6 +34,10 @@ pub fn Cover.count_shared(self, other: Cover) -> Counts {
 
 pub data Lists { hits: [Size], misses: [Size] }
 
+pub spec fn Lists.are_out_of(self, overall: Counts) -> Bool {
+  (every hit in @hits { hit < overall.hits }) and every miss in @misses { miss < overall.misses }
+}
+
 // Returns the records if they're stored as lists, as those of a rare category are.
 pub fn Cover.lists(self) -> Lists? {
   :sparse(hits) = @hits else return none

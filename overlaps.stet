@@ -25,9 +25,18 @@ spec fn is_inverse(sets_of: [List<Size>], sets: [[Size]]) -> Bool {
   }
 }
 
-// The positions of those records that a set has.
-pub spec fn positions_in(set: [Int], records: [Int]) -> [Int] {
-  range_list(0, records.size).filter(at => set.has(records[at]))
+// Says whether a list has the positions of just those records that a set has.
+pub spec fn lists_shared(list: [Int], set: [Int], records: [Int]) -> Bool {
+  is_ascending(list)
+    and list.size == records.count(record => set.has(record))
+    and (every at in list { 0 <= at < records.size })
+    and every at, record in records { list.has(at) == set.has(record) }
+}
+
+spec fn lists_the_nonempty(met: [Int], found: [List<Size>]) -> Bool {
+  met.all_distinct(set => set)
+    and (every set in met { 0 <= set < found.size })
+    and every set, list in found { met.has(set) == (list.size > 0) }
 }
 
 pub fn Overlaps.of(take sets: List<[Size]>, total: Size) -> Overlaps {
@@ -47,7 +56,7 @@ pub fn Overlaps.sharing(edit self, records: [Size], after: Size) -> Map<Size, Li
   claim identical(@sets, old @sets) and @total == old @total
   claim every set, _ in result { after < set < @sets.size and not @sets[set].is_empty() }
   claim every set in after + 1..@sets.size {
-    list_at(result, set) == positions_in(@sets[set], records)
+    lists_shared(list_at(result, set), @sets[set], records)
   }
 
   if @sets_of.is_empty() { @sets_of = inverted(@sets, @total) }
@@ -56,21 +65,71 @@ pub fn Overlaps.sharing(edit self, records: [Size], after: Size) -> Map<Size, Li
   lists = records.map(record => @sets_of[record][..])
   var met = List<Size>()
   for at, sets in lists {
-    if lists.get(at + 16) is some(later) { later.prefetch(later.size - 1) }
-    for set in reverse sets {
-      if set <= after { break }
-      if @found[set].is_empty() { met.push(set) }
-      @found[set].push(at)
+    invariant @found.size == @sets.size and lists_the_nonempty(met, @found)
+    invariant every set in met { set > after }
+    invariant every set in after + 1..@sets.size {
+      lists_shared(@found[set], @sets[set], records[..at])
     }
+
+    if lists.get(at + 16) is some(later) { later.prefetch(later.size - 1) }
+    add_to_each(at, sets, after, edit @found, edit met)
   }
 
+  spec filled = @found
   var shared = Map<Size, List<Size>>()
-  for set in met {
+  for done, set in met {
+    invariant @found.size == filled.size
+    invariant every moved, list in shared { met[..done].has(moved) and list == filled[moved] }
+    invariant every other, list in @found {
+      if met[..done].has(other) {
+        shared.has(other) and list.is_empty()
+      } else {
+        list == filled[other]
+      }
+    }
+
     shared[set] = copy @found[set]
     @found[set].clear()
   }
 
   shared
+}
+
+// Adds a position to the list of each of these sets that's after `after`.
+fn add_to_each(
+  position: Size,
+  sets: [Size],
+  after: Size,
+  edit found: List<List<Size>>,
+  edit met: List<Size>,
+) {
+  proved require is_ascending(sets) and every set in sets { set < found.size }
+  proved require lists_the_nonempty(met, found)
+  claim found.size == old found.size and lists_the_nonempty(met, found)
+  claim every set, list in found {
+    list
+      == if set > after and sets.has(set) {
+        (old found)[set] + [position]
+      } else {
+        (old found)[set]
+      }
+  }
+
+  for at, set in reverse sets {
+    invariant found.size == old found.size and lists_the_nonempty(met, found)
+    invariant every other, list in found {
+      list
+        == if other > after and sets[at..].has(other) {
+          (old found)[other] + [position]
+        } else {
+          (old found)[other]
+        }
+    }
+
+    if set <= after { break }
+    if found[set].is_empty() { met.push(set) }
+    found[set].push(position)
+  }
 }
 
 // A set that's left out of what `sharing` returns has none of the records.
@@ -85,7 +144,17 @@ fn inverted(sets: [[Size]], total: Size) -> List<List<Size>> {
 
   var sets_of = List.filled(total, List<Size>())
   for set, records in sets {
-    for record in records { sets_of[record].push(set) }
+    invariant sets_of.size == total and is_inverse(sets_of, sets[..set])
+
+    spec before = sets_of
+    for done, record in records {
+      invariant sets_of.size == total
+      invariant every other, own in sets_of {
+        own == if records[..done].has(other) { before[other] + [set] } else { before[other] }
+      }
+
+      sets_of[record].push(set)
+    }
   }
 
   sets_of

@@ -1,17 +1,18 @@
 // Searches combinations of conditions, depth first, for the best descriptions. It skips a branch
 // when the best that any part of its group could score wouldn't get that part listed.
 
-part proofs/search, proofs/pruning, proofs/answer
+part proofs/search, proofs/pruning, proofs/scopes, proofs/answer
 
 import ./best
 import ./condition { Condition, includes }
 import ./cover {
-  Cover, Index, count_on_side, is_worth_trying, records_with, sides_add_up, stands_for,
+  Cover, Index, Lists, count_by_position, count_on_side, is_worth_trying, records_with,
+  sides_add_up, stands_for,
 }
 import ./dataset { Dataset }
 import ./leaders { Leader, Leaders, Rank, outranks }
-import ./lookup { Least, Lookup }
-import ./members { is_ascending }
+import ./lookup { Least, Lookup, has_enough, has_position, is_cut_from }
+import ./members { Members, either_list_counts, is_ascending, list_counts_as_set }
 import ./rate_limits { RateLimits, has_rate_within }
 import ./score { Counts, Direction, Scoring, exact_score }
 
@@ -70,7 +71,7 @@ pub fn run(dataset: Dataset, options: Options) -> Found {
     Branch { condition, cover: index.covers[condition], node: root }
   })
 
-  proof search.starts_at_root(root, candidates)
+  proof search.starts_at_root(root, scope, candidates)
   search.refine([], root, search.everything, scope, candidates, edit progress)
   descriptions =
     progress.leaders.list.map(leader => leader.description.map(at => index.conditions[at]))
@@ -89,11 +90,12 @@ fn Search.refine(
   candidates: [Branch],
   edit progress: Progress,
 ) {
-  decreases @options.max_conditions - description.size
+  decreases (@options.max_conditions - description.size, 2)
   proved require @is_description(description)
-  proved require @is_node_of(node, description) and @is_cover_of(cover, description)
+  proved require @is_node_of(node, description)
+  proved require @is_scope_of(scope, description) and @is_cover_in(scope, cover, description)
   proved require candidates.all_distinct(candidate => candidate.condition)
-  proved require every candidate in candidates { @is_candidate(candidate, description) }
+  proved require every candidate in candidates { @is_candidate(candidate, description, scope) }
   proved require @are_sound(progress.leaders)
   claim @are_sound(progress.leaders)
 
@@ -115,7 +117,7 @@ fn Search.refine(
   for done, candidate in candidates {
     invariant branches.all_distinct(branch => branch.condition)
     invariant every branch in branches {
-      @is_branch(branch, description) and adds(candidates[..done], branch.condition)
+      @is_branch(branch, description, scope) and adds(candidates[..done], branch.condition)
     }
 
     invariant every rank: Rank {
@@ -129,7 +131,7 @@ fn Search.refine(
       }
     }
 
-    if @try_adding(description, node, cover, candidate, edit progress) is some(branch) {
+    if @try_adding(description, node, cover, scope, candidate, edit progress) is some(branch) {
       branches.push(branch)
     }
   }
@@ -147,6 +149,16 @@ fn Search.refine(
 
   if description.size + 1 == @options.max_conditions { return }
 
+  prove every rank: Rank {
+    every branch in branches {
+      if @is_listable(rank) and is_shorter(description + [branch.condition], rank.description) {
+        @is_within(rank, branch.node)
+      }
+    }
+  } by {
+    @longer_is_within(rank, branch.node, description + [branch.condition])
+  }
+
   // Following the best first raises the leaders' scores early, which prunes more of the rest.
   branches.retain(branch => @is_promising(branch.node, progress.leaders))
   prove every rank: Rank {
@@ -156,30 +168,113 @@ fn Search.refine(
   }
 
   branches.sort_by(branch => -@scoring.score(branch.node.counts))
-  covers = branches.map(branch => branch.cover)
-  var lookup: Lookup? = none
-  for at, branch in branches {
-    if not @is_promising(branch.node, progress.leaders) { continue }
-    longer = description + [branch.condition]
-    narrower = cover.intersection(branch.cover)
-
-    // A rare branch tries all that has its condition, but for what an earlier rare one has tried.
-    // So the others needn't add any rare condition, nor that of an earlier branch.
-    if branch.cover.is_rare() {
-      if lookup is none { lookup = Lookup.of(covers, scope.total) }
-      edit made = lookup else panic("it was just made")
-      @refine_rare(longer, narrower, scope, branches, at, edit made, edit progress)
-    } else {
-      partners = branches[at + 1..].filter(other => not other.cover.is_rare())
-
-      // allow(deep-input): each level adds a condition, and the caller limits those.
-      @refine(longer, branch.node, narrower, scope, partners, edit progress)
-    }
+  @follow(description, cover, scope, branches, edit progress)
+  prove every rank: Rank {
+    if @is_owed(rank, progress.leaders) { not is_under(rank, description, candidates) }
+  } by {
+    some_branch_leads(rank, description, branches)
   }
 }
 
-// Refines the description of the rare branch at `at`, in a scope that has only its records.
-fn Search.refine_rare(
+// Tries the descriptions that add two or more of the branches to this one. Each is tried from just
+// one branch, which is its first rare one if it has any, and otherwise its first.
+fn Search.follow(
+  self,
+  description: [Size],
+  cover: Cover,
+  scope: Scope,
+  branches: [Branch],
+  edit progress: Progress,
+) {
+  decreases (@options.max_conditions - description.size, 1)
+  require description.size < @options.max_conditions
+  proved require @are_sound(progress.leaders)
+  proved require @can_follow(description, cover, scope, branches)
+  claim @are_sound(progress.leaders)
+  claim every rank: Rank {
+    if @is_owed(rank, progress.leaders) {
+      @is_owed(rank, old progress.leaders)
+        and every at in 0..branches.size { not is_led_by(rank, description, branches, at) }
+    }
+  }
+
+  covers = branches.map(branch => branch.cover)
+  prove every at, own in covers { own.is_out_of(scope.total) } by {
+    @count_in_scope(scope, cover, description, branches[at])
+  }
+
+  var lookup: Lookup? = none
+  for at, branch in branches {
+    invariant if lookup is some(made) { is_lookup_of(made, branches, scope) }
+    invariant every rank: Rank {
+      if @is_owed(rank, progress.leaders) {
+        @is_owed(rank, old progress.leaders)
+          and every done in 0..at { not is_led_by(rank, description, branches, done) }
+      }
+    }
+
+    prove every rank: Rank {
+      if @is_listable(rank) and is_led_by(rank, description, branches, at) {
+        @is_within(rank, branch.node)
+      }
+    } by {
+      @longer_is_within(rank, branch.node, description + [branch.condition])
+    }
+
+    if not @is_promising(branch.node, progress.leaders) { continue }
+    if not branch.cover.is_rare() {
+      @follow_common(description, cover, scope, branches, at, edit progress)
+      continue
+    }
+
+    if lookup is none { lookup = Lookup.of(covers, scope.total) }
+    edit made = lookup else panic("it was just made")
+    @follow_rare(description, cover, scope, branches, at, edit made, edit progress)
+  }
+}
+
+// Refines the branch at `at` by the later branches, but for the rare ones.
+fn Search.follow_common(
+  self,
+  description: [Size],
+  cover: Cover,
+  scope: Scope,
+  branches: [Branch],
+  at: Size,
+  edit progress: Progress,
+) {
+  decreases (@options.max_conditions - description.size, 0)
+  require description.size < @options.max_conditions
+  proved require @are_sound(progress.leaders)
+  proved require @can_follow(description, cover, scope, branches) and at < branches.size
+  proved require not branches[at].cover.is_rare()
+  claim @are_sound(progress.leaders)
+  claim every rank: Rank {
+    if @is_owed(rank, progress.leaders) {
+      @is_owed(rank, old progress.leaders) and not is_led_by(rank, description, branches, at)
+    }
+  }
+
+  branch = branches[at]
+  spec longer = description + [branch.condition]
+  proof @count_in_scope(scope, cover, description, branch)
+  narrower = cover.intersection(branch.cover)
+  proof @narrow_in_scope(scope, cover, description, branch, narrower)
+  proof @scope_holds_longer(scope, description, branch.condition)
+  proof @other_branches_are_candidates(description, scope, branches, at)
+  partners = branches[at + 1..].filter(other => not other.cover.is_rare())
+  prove every other, later in branches {
+    if goes_before(branches, at, other) { adds(partners, later.condition) }
+  }
+
+  // allow(deep-input): each level adds a condition, and the caller limits those.
+  @refine(description + [branch.condition], branch.node, narrower, scope, partners, edit progress)
+}
+
+// Refines the rare branch at `at` by the later rare branches and by all the others, in a scope that
+// has only its records. From another branch, each of those descriptions would be far slower to
+// count.
+fn Search.follow_rare(
   self,
   description: [Size],
   cover: Cover,
@@ -189,19 +284,67 @@ fn Search.refine_rare(
   edit lookup: Lookup,
   edit progress: Progress,
 ) {
-  node = branches[at].node
-  group = cover.lists() else panic("a part of a list is a list")
-  least = Least { size: @options.min_size, hits: @fewest_hits(node, progress.leaders) }
-  parts = lookup.common_parts(group) + lookup.rare_parts(group, at, least)
-  partners = parts.map(part => Branch { ..branches[part.position], cover: part.cover })
+  decreases (@options.max_conditions - description.size, 0)
+  require description.size < @options.max_conditions
+  proved require @are_sound(progress.leaders)
+  proved require @can_follow(description, cover, scope, branches) and at < branches.size
+  proved require branches[at].cover.is_rare() and is_lookup_of(lookup, branches, scope)
+  claim @are_sound(progress.leaders) and is_lookup_of(lookup, branches, scope)
+  claim every rank: Rank {
+    if @is_owed(rank, progress.leaders) {
+      @is_owed(rank, old progress.leaders) and not is_led_by(rank, description, branches, at)
+    }
+  }
+
+  branch = branches[at]
+  spec longer = description + [branch.condition]
+  proof @count_in_scope(scope, cover, description, branch)
+  narrower = cover.intersection(branch.cover)
+  proof @narrow_in_scope(scope, cover, description, branch, narrower)
+  proof @scope_holds_longer(scope, description, branch.condition)
+  proof @other_branches_are_candidates(description, scope, branches, at)
+  group = narrower.lists() else panic("a part of a list is a list")
   inner = Scope {
-    total: node.counts,
+    total: Counts { hits: group.hits.size, misses: group.misses.size },
     hits: proof_only(group.hits.map(hit => scope.hits[hit])),
     misses: proof_only(group.misses.map(miss => scope.misses[miss])),
   }
 
+  everything = Cover.everything(inner.total)
+  proof @inner_scope_holds_all(inner, scope, narrower, group, longer, everything)
+
+  least = Least { size: @options.min_size, hits: @fewest_hits(branch.node, progress.leaders) }
+  parts = lookup.common_parts(group) + lookup.rare_parts(group, at, least)
+  prove parts.all_distinct(part => part.position)
+  prove every part in parts {
+    part.position < branches.size
+      and part.position != at
+      and @is_cover_in(inner, part.cover, [branches[part.position].condition])
+  } by {
+    @part_is_cover(inner, scope, group, branches[part.position], part.cover)
+  }
+
+  prove every rank: Rank {
+    every other, added in branches {
+      if @is_owed(rank, progress.leaders)
+          and is_led_by(rank, description, branches, at)
+          and rank.description.has(added.condition)
+          and goes_before(branches, at, other) {
+        has_position(parts, other)
+      }
+    }
+  } by {
+    @longer_is_within(rank, branch.node, longer)
+    @lists_share_enough(rank, longer, scope, narrower, group, added, least)
+  }
+
+  partners = parts.map(part => Branch { ..branches[part.position], cover: part.cover })
+  prove every other, added in branches {
+    if has_position(parts, other) { adds(partners, added.condition) }
+  }
+
   // allow(deep-input): each level adds a condition, and the caller limits those.
-  @refine(description, node, Cover.everything(inner.total), inner, partners, edit progress)
+  @refine(description + [branch.condition], branch.node, everything, inner, partners, edit progress)
 }
 
 // Offers the longer description to the leaders. Returns none if nothing that has all its conditions
@@ -211,16 +354,18 @@ fn Search.try_adding(
   description: [Size],
   node: Node,
   cover: Cover,
+  scope: Scope,
   candidate: Branch,
   edit progress: Progress,
 ) -> Branch? {
   proved require @is_description(description) and description.size < @options.max_conditions
-  proved require @is_node_of(node, description) and @is_cover_of(cover, description)
-  proved require @is_candidate(candidate, description)
+  proved require @is_node_of(node, description)
+  proved require @is_scope_of(scope, description) and @is_cover_in(scope, cover, description)
+  proved require @is_candidate(candidate, description, scope)
   proved require @are_sound(progress.leaders)
   claim @are_sound(progress.leaders)
   claim if result is some(branch) {
-    branch.condition == candidate.condition and @is_branch(branch, description)
+    branch.condition == candidate.condition and @is_branch(branch, description, scope)
   }
 
   claim every rank: Rank {
@@ -239,8 +384,8 @@ fn Search.try_adding(
   added = candidate.cover
 
   spec extended = description + [candidate.condition]
-  proof @count_added(cover, description, candidate.condition)
-  proof @extending_narrows(description, node, candidate)
+  proof @count_in_scope(scope, cover, description, candidate)
+  proof @extending_narrows(description, node, candidate, scope)
 
   // Counting is the slow part, so each count starts as an upper limit, and the bound is tried
   // before either is made exact.

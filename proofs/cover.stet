@@ -42,7 +42,7 @@ spec fn lists_category(records: [Int], column: Column, name: Text) -> Bool {
     }
 }
 
-proof fn count_by_position(records: [Int], is_counted: fn(Int) -> Bool) {
+pub proof fn count_by_position(records: [Int], is_counted: fn(Int) -> Bool) {
   decreases records.size
   claim range_list(0, records.size).count(at => is_counted(records[at]))
     == records.count(is_counted)

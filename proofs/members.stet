@@ -2,7 +2,7 @@
 
 part of members
 
-proof fn list_counts_as_set(list: [Size], total: Size, is_counted: fn(Int) -> Bool) {
+pub proof fn list_counts_as_set(list: [Size], total: Size, is_counted: fn(Int) -> Bool) {
   require is_ascending(list), every record in list { record < total }
   decreases total
   claim list.count(is_counted)

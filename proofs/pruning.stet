@@ -89,10 +89,16 @@ proof fn Search.listable_beats(self, rank: Rank, shorter: [Int]) {
   }
 }
 
-proof fn Search.starts_at_root(self, root: Node, candidates: [Branch]) {
+proof fn Search.starts_at_root(self, root: Node, scope: Scope, candidates: [Branch]) {
+  require scope.total == @scoring.overall,
+    scope.hits == @records(true),
+    scope.misses == @records(false)
   require root.counts == @scoring.overall, root.to_beat == 0
   require candidates.size == @covers.size,
-    every at, candidate in candidates { candidate.condition == at }
+    every at, candidate in candidates {
+      candidate.condition == at and identical(candidate.cover, @covers[at])
+    }
+
   claim every rank: Rank {
     if @is_listable(rank) { is_under(rank, [], candidates) }
   } by {
@@ -100,7 +106,10 @@ proof fn Search.starts_at_root(self, root: Node, candidates: [Branch]) {
     prove every condition in rank.description { candidates[condition].condition == condition }
   }
 
-  claim @is_node_of(root, []) and @is_cover_of(@everything, [])
+  claim @is_node_of(root, []) and @is_scope_of(scope, []) and @is_cover_in(scope, @everything, [])
+  claim every candidate in candidates {
+    @is_cover_in(scope, candidate.cover, [candidate.condition])
+  }
 
   @empty_scores_nothing()
 }
@@ -151,10 +160,16 @@ proof fn Search.longer_is_within(self, rank: Rank, node: Node, description: [Int
 }
 
 // What's known of a description and of its sibling limits all that has the conditions of both.
-proof fn Search.extending_narrows(self, description: [Int], node: Node, candidate: Branch) {
+proof fn Search.extending_narrows(
+  self,
+  description: [Int],
+  node: Node,
+  candidate: Branch,
+  scope: Scope,
+) {
   require @is_description(description),
     @is_node_of(node, description),
-    @is_candidate(candidate, description)
+    @is_candidate(candidate, description, scope)
 
   spec extended = description + [candidate.condition]
   claim @are_counts_of(node.counts, description) and node.to_beat >= 0
@@ -354,19 +369,4 @@ proof fn Search.listable_when_it_beats_shorter(self, description: [Int], sorted:
 
     prove @beats_all_shorter(sorted)
   }
-}
-
-proof fn Search.later_branches_are_candidates(
-  self,
-  description: [Int],
-  branches: [Branch],
-  at: Int,
-) {
-  require @is_description(description), 0 <= at < branches.size
-  require branches.all_distinct(branch => branch.condition)
-  require every branch in branches { @is_branch(branch, description) }
-
-  spec longer = description + [branches[at].condition]
-  claim @is_description(longer)
-  claim every later in branches[at + 1..] { @is_candidate(later, longer) }
 }

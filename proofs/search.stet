@@ -64,6 +64,43 @@ spec fn Search.is_cover_of(self, cover: Cover, description: [Int]) -> Bool {
     }
 }
 
+// Says whether a scope's lists have each record that fits a description, just once.
+spec fn Search.is_scope_of(self, scope: Scope, description: [Int]) -> Bool {
+  opaque
+  scope.hits.size == scope.total.hits
+    and scope.misses.size == scope.total.misses
+    and @holds_all(scope.hits, true, description)
+    and @holds_all(scope.misses, false, description)
+}
+
+spec fn Search.holds_all(self, records: [Int], is_hit: Bool, description: [Int]) -> Bool {
+  opaque
+  every longer: Choice {
+    if is_subset(description, longer.conditions) {
+      @count(longer.conditions, is_hit)
+        == records.count(record => @covers_record(longer.conditions, is_hit, record))
+    }
+  }
+}
+
+spec fn Search.is_cover_in(self, scope: Scope, cover: Cover, description: [Int]) -> Bool {
+  opaque
+  @picks_among(cover.hits, scope.hits, true, description)
+    and @picks_among(cover.misses, scope.misses, false, description)
+}
+
+spec fn Search.picks_among(
+  self,
+  members: Members,
+  records: [Int],
+  is_hit: Bool,
+  description: [Int],
+) -> Bool {
+  members.is_out_of(records.size) and every at, record in records {
+    members.has(at) == @covers_record(description, is_hit, record)
+  }
+}
+
 spec fn Search.are_counts_of(self, counts: Counts, description: [Int]) -> Bool {
   counts.hits == @count(description, true) and counts.misses == @count(description, false)
 }
@@ -120,14 +157,16 @@ spec fn sibling_of(description: [Int], condition: Int) -> [Int] {
   if description.is_empty() { [] } else { description[..description.size - 1] + [condition] }
 }
 
-spec fn Search.is_candidate(self, candidate: Branch, description: [Int]) -> Bool {
+spec fn Search.is_candidate(self, candidate: Branch, description: [Int], scope: Scope) -> Bool {
   candidate.condition < @covers.size
+    and @is_cover_in(scope, candidate.cover, [candidate.condition])
     and not description.has(candidate.condition)
     and @is_node_of(candidate.node, sibling_of(description, candidate.condition))
 }
 
-spec fn Search.is_branch(self, branch: Branch, description: [Int]) -> Bool {
+spec fn Search.is_branch(self, branch: Branch, description: [Int], scope: Scope) -> Bool {
   branch.condition < @covers.size
+    and @is_cover_in(scope, branch.cover, [branch.condition])
     and not description.has(branch.condition)
     and @is_node_of(branch.node, description + [branch.condition])
 }
@@ -148,6 +187,51 @@ spec fn is_left_to(rank: Rank, description: [Int], branches: [Branch]) -> Bool {
   every condition in rank.description {
     description.has(condition)
       or (adds(branches, condition) and is_shorter(description + [condition], rank.description))
+  }
+}
+
+spec fn Search.are_branches(self, branches: [Branch], description: [Int], scope: Scope) -> Bool {
+  branches.all_distinct(branch => branch.condition)
+    and every branch in branches { @is_branch(branch, description, scope) }
+}
+
+spec fn Search.can_follow(
+  self,
+  description: [Int],
+  cover: Cover,
+  scope: Scope,
+  branches: [Branch],
+) -> Bool {
+  @is_description(description)
+    and @is_scope_of(scope, description)
+    and @is_cover_in(scope, cover, description)
+    and @are_branches(branches, description, scope)
+}
+
+spec fn is_lookup_of(lookup: Lookup, branches: [Branch], scope: Scope) -> Bool {
+  lookup.total == scope.total
+    and lookup.covers.size == branches.size
+    and every at, branch in branches { identical(lookup.covers[at], branch.cover) }
+}
+
+// Says whether the branch at `at` is the one to try its condition together with another's. Rare
+// branches come before the others for this.
+spec fn goes_before(branches: [Branch], at: Int, other: Int) -> Bool {
+  require 0 <= at < branches.size, 0 <= other < branches.size
+
+  is_rare = branches[at].cover.is_rare()
+  if is_rare == branches[other].cover.is_rare() { at < other } else { is_rare }
+}
+
+// Says whether a rank is for the branch at `at` to try.
+spec fn is_led_by(rank: Rank, description: [Int], branches: [Branch], at: Int) -> Bool {
+  require 0 <= at < branches.size
+
+  longer = description + [branches[at].condition]
+  is_shorter(longer, rank.description) and every condition in rank.description {
+    longer.has(condition) or any other, branch in branches {
+      branch.condition == condition and goes_before(branches, at, other)
+    }
   }
 }
 
