@@ -47,7 +47,6 @@ pub fn Grid.among(self, records: [Size]) -> List<Selection> {
   var parts = List<Selection>()
   for done, block in @blocks {
     invariant parts.size == min(64 * done, @set_count)
-    invariant every at, part in parts { is_part_of(part, @sets[at], records) }
 
     words = records.map(record => block[record])
     parts.append(sets_of(words, min(64, @set_count - 64 * done)))

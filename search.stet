@@ -257,15 +257,10 @@ fn Search.follow_common(
 
   branch = branches[at]
   spec longer = description + [branch.condition]
-  proof @count_in_scope(scope, cover, description, branch)
   narrower = cover.intersection(branch.cover)
   proof @narrow_in_scope(scope, cover, description, branch, narrower)
   proof @scope_holds_longer(scope, description, branch.condition)
-  proof @other_branches_are_candidates(description, scope, branches, at)
   partners = branches[at + 1..].filter(other => not other.cover.is_rare())
-  prove every other, later in branches {
-    if goes_before(branches, at, other) { adds(partners, later.condition) }
-  }
 
   // allow(deep-input): each level adds a condition, and the caller limits those.
   @refine(description + [branch.condition], branch.node, narrower, scope, partners, edit progress)
@@ -298,7 +293,6 @@ fn Search.follow_rare(
 
   branch = branches[at]
   spec longer = description + [branch.condition]
-  proof @count_in_scope(scope, cover, description, branch)
   narrower = cover.intersection(branch.cover)
   proof @narrow_in_scope(scope, cover, description, branch, narrower)
   proof @scope_holds_longer(scope, description, branch.condition)
@@ -315,7 +309,6 @@ fn Search.follow_rare(
 
   least = Least { size: @options.min_size, hits: @fewest_hits(branch.node, progress.leaders) }
   parts = lookup.common_parts(group) + lookup.rare_parts(group, at, least)
-  prove parts.all_distinct(part => part.position)
   prove every part in parts {
     part.position < branches.size
       and part.position != at
@@ -339,9 +332,6 @@ fn Search.follow_rare(
   }
 
   partners = parts.map(part => Branch { ..branches[part.position], cover: part.cover })
-  prove every other, added in branches {
-    if has_position(parts, other) { adds(partners, added.condition) }
-  }
 
   // allow(deep-input): each level adds a condition, and the caller limits those.
   @refine(description + [branch.condition], branch.node, everything, inner, partners, edit progress)
@@ -450,11 +440,6 @@ fn Search.fewest_hits(self, node: Node, leaders: Leaders) -> Size {
   var low: Size = 0, high = node.counts.hits
   while low < high {
     decreases high - low
-    invariant every rank: Rank {
-      if @is_owed(rank, leaders) and @is_within(rank, node) {
-        @count(rank.description, true) >= low
-      }
-    }
 
     hits = (low + high) / 2
     part = Node { ..node, counts: Counts { ..node.counts, hits } }

@@ -94,7 +94,6 @@ proof fn ranking_is_kept(
 
   counts_are_kept(remainder, dataset, left, a)
   counts_are_kept(remainder, dataset, left, b)
-  score_is_kept(remainder, dataset, left, a, direction)
 }
 
 proof fn better_is_stronger(

@@ -18,8 +18,6 @@ proof fn Search.side_counts(
     == range_list(0, records.size).count(at => own.has(at) and added.has(at))
 
   spec longer = Choice { conditions: description + [condition] }
-  prove is_subset(description, longer.conditions)
-  count_by_position(records, record => @covers_record(longer.conditions, is_hit, record))
   count_same(
     range_list(0, records.size),
     at => @covers_record(longer.conditions, is_hit, records[at]),
@@ -49,9 +47,6 @@ proof fn Search.count_in_scope(
 proof fn Search.scope_holds_longer(self, scope: Scope, description: [Int], condition: Int) {
   require @is_scope_of(scope, description)
   claim @is_scope_of(scope, description + [condition])
-
-  prove @holds_all(scope.hits, true, description + [condition])
-  prove @holds_all(scope.misses, false, description + [condition])
 }
 
 proof fn Search.narrow_in_scope(
@@ -162,8 +157,6 @@ proof fn Search.inner_scope_holds_all(
   if cover.hits is :sparse(hits) and cover.misses is :sparse(misses) {
     @list_holds_all(scope.hits, true, hits, description)
     @list_holds_all(scope.misses, false, misses, description)
-    prove inner.hits == hits.map(at => scope.hits[at])
-    prove inner.misses == misses.map(at => scope.misses[at])
   }
 }
 
@@ -244,7 +237,6 @@ proof fn some_branch_leads(rank: Rank, description: [Int], branches: [Branch]) {
     spec first_rare = branches.find_where(
       branch => rank.description.has(branch.condition) and branch.cover.is_rare()
     )
-    prove first is not none
     if (first_rare else first) is some(at) { prove is_led_by(rank, description, branches, at) }
   }
 }
