@@ -1,12 +1,12 @@
 # Notes
 
 ## Open questions
-- Should a shorter description that's outside my limits on the rate still keep a longer one off the list? For now it does, since rule 3 and SPEC.md make no exception. So if `weekend` is at 55% and scores better than `weekend and prepaid` at 75%, the lowest rate 60% lists neither.
+None.
 
 ## What must always hold
 1. Every count that I'm shown, overlaps included, is what I get by filtering my records by that description. In a breakdown that's a row's `fits`, and its size and hits leave out what earlier rows took.
 2. No group is smaller than my minimum.
-3. A longer description is listed only if it scores better than each shorter one made from its conditions, whatever the shorter one's rate.
+3. A longer description is listed only if it scores better than each shorter one made from its conditions, even one that's outside my limits.
 4. Skipping branches never costs me a group: I get the list that trying every description would give, best first.
 5. A listed group really does differ from the rest, in the direction that I asked about.
 6. The order of my records doesn't change the answer, apart from their positions.

@@ -93,13 +93,22 @@ A `Breakdown` has the `size` and `hits` of all the records, `has_more` for its l
 A score isn't a test of significance. Among many descriptions, some will stand out by chance, so try a finding on fresh records with `matching`.
 
 ## Speed
-On one core, a million records with 20 features took about 1 s and 330 MB where there was a clear cause, and 4 s on pure noise, where little can be pruned. Ten million took 20 s and 3 GB. A million records with two kinds of id, each with 10,000 values, took 2 s on pure noise.
+These times are for one core of a shared machine, where they varied by a factor of two from run to run. The *20 features* are ten numbers, and ten categories of 5 values.
 
-A breakdown makes one search for each cause, and one more to tell whether any are left. That last one is often on pure noise, and so the slowest. It also copies the features of the records that are left. With three causes, a million records with 20 features took 3 s and 480 MB, and ten million took 48 s and 4.9 GB.
+A million records with 20 features took about 2 s and 280 MB where there was a clear cause, and 6 s on pure noise, where little can be pruned. A cause with a single condition takes as long as noise does, since noise fills the other places in the list. Four million records then took 45 s. Ten million with a clear cause took 32 s and 2.7 GB.
 
-Limits that leave out the best groups make a search slower, since it has weaker leaders to prune by, or none. The million records with a clear cause then took 3 s, about as long as noise. It matters most with several kinds of id: a million records with six, each with 10,000 values, took 10 s with a limit that only one group reached, and 0.1 s without.
+A breakdown makes one search for each cause, and one more to tell whether any are left. That last one is often on pure noise, and so the slowest. It also copies the features of the records that are left. With three causes, a million records with 20 features took 8 s and 340 MB, and ten million took 140 s and 3.5 GB.
 
-Time grows exponentially with `max_conditions`, and the overlaps grow with the square of `top`. Fine bands are costly too: with three conditions, ten times the cuts can take a thousand times as long. One number in a million records took 0.3 s with `:bands(100)`, and 97 s with `:bands(1000)`.
+Categories with many values add little, since a value that at most one record in 32 has is searched among just its own records. With three more categories of 300 values, the four million records still took 45 s. Beside only four other features, those categories took a search from 1 s to 1.7 s. A million records with only two kinds of id, each with 10,000 values, took 0.1 s.
+
+Limits that leave out the best groups make a search slower, since it has weaker leaders to prune by, or none. It then usually takes one to two times as long as pure noise. A million records with 20 features and three categories of 200 values took 7 to 9 s with such limits, and 8 s on noise. The gap is wider where even noise is quick: with only 20 categories of 200 values, a limit that nothing reached took 4 s, where noise takes about 1 s.
+
+**These searches are still slow.** The times are for a million records.
+- **Many features.** With three conditions, three times the features can take 27 times as long or more. On noise, 100 flags that are each set on 2% took 5 s, and 300 took 190 s.
+- **Categories of about 10 to 30 values,** since each value costs as much as any other condition. Adding three of 30 values to the 20 features took noise to 15 s, and 26 s with a limit that nothing reached.
+- **Fine bands.** With three conditions, ten times the cuts can take a thousand times as long. One number took 1.5 s with `:bands(100)`, and over 200 s with `:bands(1000)`.
+- **More conditions.** Time grows exponentially with `max_conditions`, and most of all on noise or with limits that few groups reach.
+- **Long lists.** The overlaps grow with the square of `top`, and `top: 1000` took 21 s.
 
 ## What's proved
 A description *qualifies* if all of these hold:
@@ -109,7 +118,7 @@ A description *qualifies* if all of these hold:
 
 The proofs promise the best of those that qualify. So `No group stands out.` and `Nothing else stands out.` don't prove that no group has a rate within your limits. One may lose to a shorter description that isn't listed either, or need a cut that wasn't offered, or be too weak for a breakdown.
 
-- **The list is the best one.** A search returns the `top` best descriptions that qualify, or all of them if there are fewer, best first and none twice. So skipping a branch never costs a group. best.stet says this in full, with the order of ties.
+- **The list is the best one.** A search returns the `top` best descriptions that qualify, or all of them if there are fewer, best first and none twice. So skipping a branch never costs a group. Among equal scores and lengths, the group with fewer records comes first. best.stet says this in full.
 - **Counts.** Each group's size, hits and overlaps, and the report's totals, equal what filtering the study by the descriptions gives. `matching` returns just the records that fit, in order, and fails only for a feature that's unknown or of another kind.
 - **The study has your values.** It holds exactly what your functions return for each record, and adding a feature leaves the others alone. Adding one fails only for a name that's taken or a NaN, and then changes nothing.
 - **A listed group's rate differs** from that of the records outside it, in the direction that you asked for. The difference may be tiny, or due to chance.
@@ -117,7 +126,7 @@ The proofs promise the best of those that qualify. So `No group stands out.` and
 - **The conditions.** `conditions()` has both sides of each cut and flag, each category, and `is missing` for each feature that some record lacks, once each and in order. `:at` gives exactly your cuts.
 - **All the bands.** `:bands(n)` gives n bands, or one for each distinct value if there are fewer, and no band is empty. A program that passes an n under 2 panics.
 - **A breakdown counts each record once.** Every record is in exactly one row, the first whose description it fits. Each row's fits, size, hits and ascending positions are right, and the sizes and hits add up to the totals. Your known descriptions come first, in your order, and the call fails just when one is empty or has a feature that's unknown or of another kind.
-- **Each found cause is the best one** that qualifies, counting only the records that were left. It takes at least `min_size` of them, and its exact strength is at least `min_strength`. best_cause.stet says this in full.
+- **Each found cause is the best one** that qualifies, counting only the records that were left, in a tie too. It takes at least `min_size` of them, and its exact strength is at least `min_strength`. best_cause.stet says this in full.
 - **A breakdown doesn't stop early.** It finds `max_causes` causes, or fewer only if nothing that's left both qualifies and is strong enough. `has_more` says whether something does.
 
 A search also checks each group's size and shorter descriptions as it runs, and would panic if one broke the rules. It's proved that those checks never fail.
@@ -130,6 +139,6 @@ A search also checks each group's size and shorter descriptions as it runs, and 
 - That a rate which is exactly a decimal limit, such as 7 in 100 and `0.07`, comes out as the same float. The proofs compare the floats.
 - `excess`, `rate()`, the numbers in a row's `extra` and `strength`, the printed text, the default arguments, and which `Problem` a call fails with.
 - That a printed rate reads as 0% only if there are no hits, and as 100% only if there are no misses. How many places one rate needs is proved, but taking the most for a table and printing them are only tested.
-- That branches really are skipped. test/large.stet searches a million records, test/breakdown.stet times a breakdown of 250,000, test/ids.stet times a search by ids, and test/bands.stet times the choice of many bands.
+- That branches really are skipped. test/large.stet searches a million records, test/breakdown.stet times a breakdown of 250,000, test/ids.stet times a search by ids, test/bands.stet times the choice of many bands, and test/speed.sh times searches with drawn categories and limits. The programs in slow/ do that on millions of records, and are run by hand.
 
-tests/model.tests, tests/breakdown_model.tests and tests/cuts.tests compare the package with plain versions that share no code with it, and tests/printing.tests reads each printed description back.
+tests/model.tests, tests/breakdown_model.tests, tests/categories.tests and tests/cuts.tests compare the package with plain versions that share no code with it, and tests/printing.tests reads each printed description back.
