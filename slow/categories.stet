@@ -1,6 +1,6 @@
 // Times a search with and without unrelated categories of a few hundred values.
 // To run it: stet build slow/categories.stet && tmp/categories
-import /test/speed/draw { Record, timed }
+import /timing/draw { Record, timed }
 
 fn compare(all: [Record], further: Size, inside: Int, outside: Int) {
   [(plain, plain_time), (report, time)] = [0, further].map(count => {

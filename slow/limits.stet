@@ -1,7 +1,7 @@
 // Times limits that few groups reach, on a million records with three categories of 200 values.
 // To run it: stet build slow/limits.stet && tmp/limits
 import subgroups { Direction, RateLimits }
-import /test/speed/draw { timed }
+import /timing/draw { timed }
 
 fn main() {
   all = draw.records(1_000_000, 1, (edit rng) => rng.below(200))
