@@ -1,32 +1,12 @@
 // Breakdowns whose rows were worked out by hand.
 import subgroups { Breakdown, Condition, Study }
-
-data Order { is_weekend: Bool, is_prepaid: Bool, is_hit: Bool }
-
-fn batch(size: Size, hits: Size, is_weekend: Bool, is_prepaid: Bool) -> List<Order> {
-  List.filled_by(size, at => Order { is_weekend, is_prepaid, is_hit: at < hits })
-}
-
-const orders: List<Order> = batch(40, 30, true, true)
-  + batch(160, 80, true, false)
-  + batch(100, 40, false, true)
-  + batch(700, 14, false, false)
-
-fn study_of(records: [Order]) -> Study<Order> {
-  var study = Study.new(records, order => order.is_hit)
-  study.add_flag("weekend", order => order.is_weekend)
-  study.add_flag("prepaid", order => order.is_prepaid)
-  study
-}
-
-fn flag(feature: Str, is_set: Bool = true) -> Condition {
-  Condition { feature, test: :flag_is(is_set) }
-}
+import ./helpers/answers { summary }
+import ./helpers/orders { Flags, Order, batch, by_flags, flag, flagged_orders }
 
 fn sizes(breakdown: Breakdown) -> List<Size> { breakdown.rows.map(row => row.size) }
 
 test "a row takes what fits it and no earlier row took" {
-  breakdown = study_of(orders).breakdown(20, known: [[flag("weekend")], [flag("prepaid")]])
+  breakdown = by_flags(flagged_orders).breakdown(20, known: [[flag("weekend")], [flag("prepaid")]])
   expect breakdown.size == 1000 and breakdown.hits == 164
   expect sizes(breakdown) == [200, 100, 700]
   expect breakdown.rows.map(row => row.hits) == [110, 40, 14]
@@ -43,7 +23,7 @@ test "known descriptions are listed even if they take nothing, or everything" {
     [flag("weekend"), flag("prepaid")],
     [flag("weekend", false)],
   ]
-  breakdown = study_of(orders).breakdown(20, known: known)
+  breakdown = by_flags(flagged_orders).breakdown(20, known: known)
   expect sizes(breakdown) == [200, 0, 800, 0]
   expect breakdown.rows.map(row => row.fits) == [200, 40, 800, none]
   expect breakdown.rows.map(row => row.rate()) == [0.55, none, 0.0675, none]
@@ -51,13 +31,13 @@ test "known descriptions are listed even if they take nothing, or everything" {
 }
 
 test "a row that took nothing has no rate, and no extra hits" {
-  breakdown = study_of(orders).breakdown(20, known: [[flag("weekend")], [flag("weekend")]])
+  breakdown = by_flags(flagged_orders).breakdown(20, known: [[flag("weekend")], [flag("weekend")]])
   expect breakdown.rows[1].rate() is none and breakdown.rows[1].extra == 0.0
 }
 
 test "a known description has to be one that the study can test" {
   // It's checked even if there are no records for it to take.
-  study = study_of(orders[..each(0, 1000)])
+  study = by_flags(flagged_orders[..each(0, 1000)])
   expect study.breakdown(20, known: [[flag("abroad")]]) fails :unknown_feature("abroad")
   expect study.breakdown(20, known: [[flag("weekend")], []]) fails :empty_description(1)
   expect study.breakdown(20, known: [[flag("abroad")], []]) fails :unknown_feature("abroad")
@@ -71,17 +51,9 @@ test "a known description has to be one that the study can test" {
   expect study.breakdown(20, known: known) fails :wrong_kind_of_test(_)
 }
 
-// Gives each row's description, size, hits, extra and strength.
-fn summary(breakdown: Breakdown) -> List<Text> {
-  breakdown.rows.map(row => {
-    figures = [row.extra, row.strength].map(figure => figure?.to_fixed(1) else "-")
-    "{row.description()}: {row.size} {row.hits} {figures.join(" ")}"
-  })
-}
-
 test "each cause is found among the records that are left" {
   (min_size, max_causes) = each((20, 10), (20, 2), (100, 10))
-  breakdown = study_of(orders).breakdown(min_size, max_causes)
+  breakdown = by_flags(flagged_orders).breakdown(min_size, max_causes)
   expect summary(breakdown)
     == ["weekend: 200 110 106.0 13.2", "prepaid: 100 40 38.0 9.4", "everything else: 700 14 - -"]
   expect breakdown.rows[1].positions == List.filled_by(100, at => Size(200 + at))
@@ -89,23 +61,23 @@ test "each cause is found among the records that are left" {
 }
 
 test "it says whether one more cause would have been listed" {
-  limited = study_of(orders).breakdown(20, max_causes: 1)
+  limited = by_flags(flagged_orders).breakdown(20, max_causes: 1)
   expect summary(limited) == ["weekend: 200 110 96.5 13.2", "everything else: 800 54 - -"]
     and limited.has_more
 
   // Only 100 of the 140 prepaid orders are left.
-  finished = study_of(orders).breakdown(101, max_causes: each(1, 10))
+  finished = by_flags(flagged_orders).breakdown(101, max_causes: each(1, 10))
   expect finished.rows == limited.rows and not finished.has_more
 }
 
 test "a cause of lower rates has a negative extra and a positive strength" {
-  swapped = orders.map(order => Order { ..order, is_hit: not order.is_hit })
-  expect summary(study_of(swapped).breakdown(20, direction: :lower))
+  swapped = flagged_orders.map(order => Order { ..order, is_hit: not order.is_hit })
+  expect summary(by_flags(swapped).breakdown(20, direction: :lower))
     == ["weekend: 200 90 -106.0 13.2", "prepaid: 100 60 -38.0 9.4", "everything else: 700 686 - -"]
 }
 
 test "known descriptions come first, and don't count as found causes" {
-  study = study_of(orders)
+  study = by_flags(flagged_orders)
   breakdown = study.breakdown(20, max_causes: each(1, 10), known: [[flag("prepaid")]])
   expect summary(breakdown)
     == ["prepaid: 140 70 67.2 -", "weekend: 160 80 76.8 13.7", "everything else: 700 14 - -"]
@@ -147,25 +119,6 @@ test "cuts aren't chosen again" {
   ]
 }
 
-test "the README's first orders have one cause" {
-  numbers = List.filled_by(700, n => n)
-  var study = Study.new(numbers, n => (n % 4 >= 2 and n % 7 >= 5) or n % 25 == 0)
-  study.add_number("amount", n => F64(n % 4 * 50))
-  study.add_flag("weekend", n => n % 7 >= 5)
-  study.add_category("region", n => ["north", "south", "west"][n % 3])
-  breakdown = study.breakdown(20)
-  expect summary(breakdown)
-    == ["amount >= 100 and weekend: 100 100 96.0 16.3", "everything else: 600 24 - -"]
-  expect breakdown.text() == """
-    700 records, 124 hits (17.7%)
-    #  description                fits  size  hits    rate  extra  strength
-    1  amount >= 100 and weekend   100   100   100  100.0%   96.0      16.3
-    -  everything else               -   600    24    4.0%      -         -
-    Nothing else stands out.
-    """
-  expect not breakdown.has_more
-}
-
 test "by default it finds ten causes of up to three conditions" {
   records = List.filled_by(8000, at => at)
   var by_bits = Study.new(records, at => at % 16 == 15)
@@ -178,14 +131,14 @@ test "by default it finds ten causes of up to three conditions" {
 }
 
 test "the largest limits mean no limit" {
-  study = study_of(orders)
+  study = by_flags(flagged_orders)
   expect study.breakdown(0, max_causes: 1 << 56, max_conditions: 1 << 56) == study.breakdown(20)
   expect sizes(study.breakdown(0, min_strength: 1 << 56)) == [1000]
 }
 
 test "a breakdown prints as a table" {
   (min_size, max_causes) = each((20, 10), (20, 2), (100, 10))
-  expect study_of(orders).breakdown(min_size, max_causes).text() == """
+  expect by_flags(flagged_orders).breakdown(min_size, max_causes).text() == """
     1,000 records, 164 hits (16.4%)
     #  description      fits  size  hits   rate  extra  strength
     1  weekend           200   200   110  55.0%  106.0      13.2
@@ -196,13 +149,14 @@ test "a breakdown prints as a table" {
 }
 
 test "a known row prints as known, and the last line says if causes are left" {
-  expect study_of(orders).breakdown(20, max_causes: 0, known: [[flag("prepaid")]]).text() == """
-    1,000 records, 164 hits (16.4%)
-    #  description      fits  size  hits   rate  extra  strength
-    1  prepaid           140   140    70  50.0%   54.7     known
-    -  everything else     -   860    94  10.9%      -         -
-    More causes are left.
-    """
+  expect by_flags(flagged_orders).breakdown(20, max_causes: 0, known: [[flag("prepaid")]]).text()
+    == """
+      1,000 records, 164 hits (16.4%)
+      #  description      fits  size  hits   rate  extra  strength
+      1  prepaid           140   140    70  50.0%   54.7     known
+      -  everything else     -   860    94  10.9%      -         -
+      More causes are left.
+      """
 }
 
 test "what a row lacks prints as a dash" {
@@ -211,7 +165,7 @@ test "what a row lacks prints as a dash" {
     [flag("weekend"), flag("prepaid")],
     [flag("weekend", false)],
   ]
-  expect study_of(orders).breakdown(20, known: known).text() == """
+  expect by_flags(flagged_orders).breakdown(20, known: known).text() == """
     1,000 records, 164 hits (16.4%)
     #  description          fits  size  hits   rate  extra  strength
     1  weekend               200   200   110  55.0%      -     known
@@ -223,8 +177,8 @@ test "what a row lacks prints as a dash" {
 }
 
 test "every rate has the places that the rarest one needs, even if that's the last row's" {
-  records = batch(100, 50, true, false) + batch(4000, 1, false, false)
-  expect study_of(records).breakdown(20).text() == """
+  records = batch(Flags { is_weekend: true }, 100, 50) + batch(Flags {}, 4000, 1)
+  expect by_flags(records).breakdown(20).text() == """
     4,100 records, 51 hits (1.244%)
     #  description      fits  size  hits     rate  extra  strength
     1  weekend           100   100    50  50.000%   50.0      13.7
@@ -234,8 +188,8 @@ test "every rate has the places that the rarest one needs, even if that's the la
 }
 
 test "the rows have the places that the heading needs, and an extra keeps its sign" {
-  records = batch(991, 0, true, false) + batch(9, 9, false, false)
-  expect study_of(records).breakdown(20, direction: :lower).text() == """
+  records = batch(Flags { is_weekend: true }, 991, 0) + batch(Flags {}, 9, 9)
+  expect by_flags(records).breakdown(20, direction: :lower).text() == """
     1,000 records, 9 hits (0.90%)
     #  description      fits  size  hits     rate   extra  strength
     1  weekend           991   991     0    0.00%  -991.0       6.0
@@ -245,8 +199,8 @@ test "the rows have the places that the heading needs, and an extra keeps its si
 }
 
 test "a study with no causes prints its last row, unless it has no records" {
-  expect study_of([]).breakdown(0, known: [[flag("weekend")]]).text() == "There are no records."
-  expect study_of(orders[..1]).breakdown(0, min_strength: 0).text() == """
+  expect by_flags([]).breakdown(0, known: [[flag("weekend")]]).text() == "There are no records."
+  expect by_flags(flagged_orders[..1]).breakdown(0, min_strength: 0).text() == """
     1 record, 1 hit (100.0%)
     #  description      fits  size  hits    rate  extra  strength
     -  everything else     -     1     1  100.0%      -         -

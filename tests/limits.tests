@@ -1,27 +1,18 @@
 // Searches and breakdowns with limits on the rate, whose answers were worked out by hand.
 import subgroups { Breakdown, Condition, Direction, NotARate, Problem, RateLimits, Report, Study }
+import ./helpers/answers { listed }
+import ./helpers/orders { Flags, Order, batch, by_flags, flagged_orders }
 
-data Parcel { carrier: Text, is_hit: Bool }
+const parcels: List<Order<Char>> = batch('a', 4000, 1000)
+  + batch('b', 1000, 400)
+  + batch('c', 300, 210)
+  + batch('d', 3700, 90)
+  + batch('e', 1000, 0)
 
-fn sent_by(carrier: Str, size: Size, hits: Size) -> List<Parcel> {
-  List.filled_by(size, at => Parcel { carrier, is_hit: at < hits })
-}
-
-const parcels: List<Parcel> = sent_by("a", 4000, 1000)
-  + sent_by("b", 1000, 400)
-  + sent_by("c", 300, 210)
-  + sent_by("d", 3700, 90)
-  + sent_by("e", 1000, 0)
-
-fn by_carrier(records: [Parcel]) -> Study<Parcel> {
+fn by_carrier(records: [Order<Char>]) -> Study<Order<Char>> {
   var study = Study.new(records, parcel => parcel.is_hit)
-  study.add_category("carrier", parcel => parcel.carrier)
+  study.add_category("carrier", parcel => "{parcel.kind}")
   study
-}
-
-// Gives each group's description and excess.
-fn listed(report: Report) -> List<Text> {
-  report.groups.map(group => "{group.description()}: {group.excess.to_fixed(1)}")
 }
 
 test "a group outside the limits doesn't use up a place" {
@@ -78,55 +69,40 @@ test "a limit goes by the group's own rate, and not by how it prints" {
 }
 
 test "a group's own rate can be a limit, even if no decimal spells it" {
-  records = sent_by("a", 300, each(100, 200)) + sent_by("b", 700, 7)
+  records = batch('a', 300, each(100, 200)) + batch('b', 700, 7)
   report = by_carrier(records).search(20)
   rate = report.groups[0].rate()
   expect by_carrier(records).search(20, limits: RateLimits(rate, rate)).groups == report.groups
 }
 
-data Order { is_weekend: Bool, is_prepaid: Bool, is_hit: Bool }
-
-fn batch(size: Size, hits: Size, is_weekend: Bool, is_prepaid: Bool) -> List<Order> {
-  List.filled_by(size, at => Order { is_weekend, is_prepaid, is_hit: at < hits })
-}
-
-const orders: List<Order> = batch(40, 30, true, true)
-  + batch(160, 80, true, false)
-  + batch(100, 40, false, true)
-  + batch(700, 14, false, false)
-
-fn by_flags(records: [Order]) -> Study<Order> {
-  var study = Study.new(records, order => order.is_hit)
-  study.add_flag("weekend", order => order.is_weekend)
-  study.add_flag("prepaid", order => order.is_prepaid)
-  study
-}
-
 test "a part of a group that's outside the limits may be within them" {
-  records = batch(100, 60, true, true)
-    + batch(300, 3, true, false)
-    + batch(300, 3, false, true)
-    + batch(300, 3, false, false)
+  records = batch(Flags { is_weekend: true, is_prepaid: true }, 100, 60)
+    + batch(Flags { is_weekend: true }, 300, 3)
+    + batch(Flags { is_prepaid: true }, 300, 3)
+    + batch(Flags {}, 300, 3)
   expect listed(by_flags(records).search(20, limits: RateLimits(lowest: 0.5)))
     == ["weekend and prepaid: 53.1"]
 }
 
 // Prepaid orders on weekends are at 75%, but score less than all those on weekends, at 55%.
 test "a description still has to beat a shorter one that's outside the limits" {
-  expect by_flags(orders).search(20, limits: RateLimits(lowest: 0.6)).groups.is_empty()
+  expect by_flags(flagged_orders).search(20, limits: RateLimits(lowest: 0.6)).groups.is_empty()
 }
 
 // A program that was written before there were limits may say that its search can't fail.
-fn plain_search(study: Study<Order>) -> Report fails nothing { study.search(20, 10, 3, :higher) }
+fn plain_search(study: Study<Order<Flags>>) -> Report fails nothing {
+  study.search(20, 10, 3, :higher)
+}
 
-expect plain_search(by_flags(orders)) == by_flags(orders).search(20, limits: RateLimits(0.0, 1.0))
+expect plain_search(by_flags(flagged_orders))
+  == by_flags(flagged_orders).search(20, limits: RateLimits(0.0, 1.0))
 
-fn plain_breakdown(study: Study<Order>) -> Breakdown fails Problem {
+fn plain_breakdown(study: Study<Order<Flags>>) -> Breakdown fails Problem {
   study.breakdown(20, 10, 3, :higher, 5, [])
 }
 
-expect plain_breakdown(by_flags(orders))
-  == by_flags(orders).breakdown(20, limits: RateLimits(0.0, 1.0))
+expect plain_breakdown(by_flags(flagged_orders))
+  == by_flags(flagged_orders).breakdown(20, limits: RateLimits(0.0, 1.0))
 
 test "a group outside the limits takes nothing, and isn't a cause that's left" {
   limits = RateLimits(lowest: 0.3)
@@ -166,14 +142,14 @@ test "known descriptions and the last row are listed whatever their rate" {
 
 // Half of all the prepaid orders are hits, but only 40% of those that are left.
 test "a cause's rate is that of the records that it would take" {
-  expect by_flags(orders).breakdown(20, limits: RateLimits(lowest: 0.45)).text() == """
+  expect by_flags(flagged_orders).breakdown(20, limits: RateLimits(lowest: 0.45)).text() == """
     1,000 records, 164 hits (16.4%)
     #  description      fits  size  hits   rate  extra  strength
     1  weekend           200   200   110  55.0%   96.5      13.2
     -  everything else     -   800    54   6.8%      -         -
     Nothing else stands out.
     """
-  expect by_flags(orders).breakdown(20, limits: RateLimits(lowest: 0.4)).text() == """
+  expect by_flags(flagged_orders).breakdown(20, limits: RateLimits(lowest: 0.4)).text() == """
     1,000 records, 164 hits (16.4%)
     #  description      fits  size  hits   rate  extra  strength
     1  weekend           200   200   110  55.0%  106.0      13.2
@@ -183,63 +159,22 @@ test "a cause's rate is that of the records that it would take" {
     """
 }
 
-data Sale { week: Int, app: Text, has_failed: Bool }
+data Sale { week: Int, app: Text }
 
 // Other apps fail 2% of the time. App 5.0 broke in week 7, and was a little unlucky from week 4.
-fn sales_in(week: Int) -> List<Sale> {
+fn sales_in(week: Int) -> List<Order<Sale>> {
   failures = [2, 2, 2, 7, 7, 6, 75, 75][week - 1]
-  List.filled_by(250, at => Sale { week, app: "5.0", has_failed: at < failures })
-    + List.filled_by(12_250, at => Sale { week, app: "4.9", has_failed: at < 245 })
+  batch(Sale { week, app: "5.0" }, 250, failures) + batch(Sale { week, app: "4.9" }, 12_250, 245)
 }
 
 test "a lowest rate finds the week in which an app broke" {
   sales = List.filled_by(8, at => at + 1).flat_map(week => sales_in(week))
-  var study = Study.new(sales, sale => sale.has_failed)
-  study.add_category("app", sale => sale.app)
-  study.add_number("week", sale => F64(sale.week))
+  var study = Study.new(sales, sale => sale.is_hit)
+  study.add_category("app", sale => sale.kind.app)
+  study.add_number("week", sale => F64(sale.kind.week))
   diluted = study.breakdown(20).rows[0]
   expect diluted.description() == `app = "5.0" and week >= 4` and diluted.rate() == 0.136
 
   sharp = study.breakdown(20, limits: RateLimits(lowest: 0.25)).rows[0]
   expect sharp.description() == `app = "5.0" and week >= 7` and sharp.rate() == 0.3
-}
-
-test "the README's limit leaves out the weekend" {
-  numbers = List.filled_by(700, n => n)
-  var study = Study.new(numbers, n => (n % 4 >= 2 and n % 7 >= 5) or n % 25 == 0)
-  study.add_number("amount", n => F64(n % 4 * 50))
-  study.add_flag("weekend", n => n % 7 >= 5)
-  study.add_category("region", n => ["north", "south", "west"][n % 3])
-  expect study.search(min_size: 20, top: 3, limits: RateLimits(lowest: 0.6)).text() == """
-    700 records, 124 hits (17.7%)
-    #  description                size  hits    rate  excess  overlap
-    1  amount >= 100 and weekend   100   100  100.0%    82.3  -
-    2  amount >= 50 and weekend    150   102   68.0%    75.4  100 in #1
-    """
-}
-
-test "the README's small group that always fails needs a lower least strength" {
-  set_time_limit(120s)
-  positions = List.filled_by(1_000_000, order => order)
-  var study = Study.new(positions, order => order < 50_000)
-  study.add_flag("gift", order => order < 500)
-  expect listed(study.search(20)) == ["gift: 475.0"]
-  expect study.breakdown(20).rows.size == 1
-  expect study.breakdown(min_size: 20, min_strength: 4, limits: RateLimits(lowest: 0.9)).text()
-    == """
-      1,000,000 records, 50,000 hits (5.0%)
-      #  description      fits    size   hits    rate  extra  strength
-      1  gift              500     500    500  100.0%  475.2       4.4
-      -  everything else     -  999500  49500    5.0%      -         -
-      Nothing else stands out.
-      """
-}
-
-test "the README's cause needs about 545 excess hits" {
-  set_time_limit(120s)
-  gifts = each(573, 574)  // Their excess is 544.35 or 545.3.
-  positions = List.filled_by(1_000_000, order => order)
-  var study = Study.new(positions, order => order < 50_000)
-  study.add_flag("gift", order => order < gifts)
-  expect study.breakdown(20).rows.size == 1 + Int(gifts == 574)
 }

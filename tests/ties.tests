@@ -1,17 +1,7 @@
 // Descriptions with equal scores, whose order was worked out by hand.
-import subgroups { Condition, Direction, Report, Study }
-
-// `kind` is what the features are read from.
-data Order<Kind> { kind: Kind, is_hit: Bool }
-
-fn batch<Kind: Copy + Owned>(kind: Kind, size: Size, hits: Size) -> List<Order<Kind>> {
-  List.filled_by(size, at => Order { kind, is_hit: at < hits })
-}
-
-// Gives each group's description and excess.
-fn listed(report: Report) -> List<Text> {
-  report.groups.map(group => "{group.description()}: {group.excess.to_fixed(1)}")
-}
+import subgroups { Condition, Direction, Study }
+import ./helpers/answers { listed }
+import ./helpers/orders { Order, batch, flag }
 
 test "a store that fails isn't lost inside the larger side of a flag" {
   var orders = List<Order<(Int, Bool)>>()
@@ -74,7 +64,7 @@ test "a breakdown's tie goes by the records that a cause would take" {
   var study = Study.new(orders, order => order.is_hit)
   study.add_flag("old", order => order.kind.0)
   study.add_flag("web", order => order.kind.1)
-  known: List<List<Condition>> = [[Condition { feature: "old", test: :flag_is(true) }]]
+  known: List<List<Condition>> = [[flag("old")]]
   expect study.breakdown(20, direction: :either, known: known).text() == """
     1,000 records, 96 hits (9.6%)
     #  description      fits  size  hits   rate  extra  strength
