@@ -1,5 +1,5 @@
 // Breakdowns whose rows were worked out by hand.
-import subgroups { Breakdown, Condition, Study }
+import subgroups { Breakdown, Condition, Problem, Row, Study }
 import ./helpers/answers { summary }
 import ./helpers/orders { Flags, Order, batch, by_flags, flag, flagged_orders }
 
@@ -226,4 +226,20 @@ test "a known description may use cuts and categories that the study doesn't off
     "amount < 2.5: 3 0 -0.0 -",
     "everything else: 97 1 - -",
   ]
+}
+
+test "a found row can be passed back as known, but the last row can't" {
+  orders = batch(false, 100, 60) + batch(true, 900, 45)
+  var study = Study.new(orders, order => order.is_hit)
+  study.add_category("card", order => if order.kind { "visa" } else { none })
+  found = study.breakdown(20)
+  expect summary(found) == ["card is missing: 100 60 55.0 10.2", "everything else: 900 45 - -"]
+
+  known = found.rows.map(row => row.conditions)
+  expect study.breakdown(20, known: known) fails :empty_description(1)
+  expect Problem.empty_description(1).text() == "the known description at 1 has no conditions"
+
+  again = study.breakdown(20, known: known[..1])
+  expect again.rows == found.rows.map(row => Row { ..row, strength: none })
+  expect again.text() == found.text().replace(" 10.2", "known")
 }

@@ -1,6 +1,6 @@
 // Searches and breakdowns with limits on the rate, whose answers were worked out by hand.
 import subgroups { Breakdown, Condition, Direction, NotARate, Problem, RateLimits, Report, Study }
-import ./helpers/answers { listed }
+import ./helpers/answers { listed, summary }
 import ./helpers/orders { Flags, Order, batch, by_flags, flagged_orders }
 
 const parcels: List<Order<Char>> = batch('a', 4000, 1000)
@@ -161,20 +161,43 @@ test "a cause's rate is that of the records that it would take" {
 
 data Sale { week: Int, app: Text }
 
-// Other apps fail 2% of the time. App 5.0 broke in week 7, and was a little unlucky from week 4.
-fn sales_in(week: Int) -> List<Order<Sale>> {
-  failures = [2, 2, 2, 7, 7, 6, 75, 75][week - 1]
-  batch(Sale { week, app: "5.0" }, 250, failures) + batch(Sale { week, app: "4.9" }, 12_250, 245)
+// Each week has 12,250 orders on app 4.9, of which 2% fail, and 250 on app 5.0.
+fn weekly_sales(failures_on_new_app: [Int]) -> List<Order<Sale>> {
+  var sales = List<Order<Sale>>()
+  for at, failures in failures_on_new_app {
+    sales.append(batch(Sale { week: at + 1, app: "5.0" }, 250, failures))
+    sales.append(batch(Sale { week: at + 1, app: "4.9" }, 12_250, 245))
+  }
+
+  sales
 }
 
-test "a lowest rate finds the week in which an app broke" {
-  sales = List.filled_by(8, at => at + 1).flat_map(week => sales_in(week))
+fn by_app_and_week(sales: [Order<Sale>]) -> Study<Order<Sale>> {
   var study = Study.new(sales, sale => sale.is_hit)
   study.add_category("app", sale => sale.kind.app)
   study.add_number("week", sale => F64(sale.kind.week))
+  study
+}
+
+// App 5.0 broke in week 7, and was a little unlucky from week 4.
+test "a lowest rate finds the week in which an app broke" {
+  sales = weekly_sales([2, 2, 2, 7, 7, 6, 75, 75])
+  study = by_app_and_week(sales)
   diluted = study.breakdown(20).rows[0]
   expect diluted.description() == `app = "5.0" and week >= 4` and diluted.rate() == 0.136
 
   sharp = study.breakdown(20, limits: RateLimits(lowest: 0.25)).rows[0]
   expect sharp.description() == `app = "5.0" and week >= 7` and sharp.rate() == 0.3
+}
+
+// The last two weeks of app 5.0 are at 30%, but score less than all its weeks, at 9.35%.
+test "a lowest rate hides that week if the app as a whole scores better" {
+  sales = weekly_sales([7, 6, 6, 6, 6, 6, 75, 75])
+  study = by_app_and_week(sales)
+  expect summary(study.breakdown(20))
+    == [`app = "5.0": 2000 187 147.0 6.3`, "everything else: 98000 1960 - -"]
+
+  limited = study.breakdown(20, limits: RateLimits(lowest: 0.25))
+  expect summary(limited) == ["everything else: 100000 2147 - -"]
+  expect limited.text().ends_with("\nNothing else stands out.")
 }

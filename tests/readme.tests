@@ -1,17 +1,18 @@
 // The examples in README.md, with the answers that it shows.
 import subgroups { RateLimits, Study }
 import ./helpers/answers { listed, summary }
+import ./helpers/orders { batch }
 
 data Order { amount: Int, is_weekend: Bool, region: Text, has_failed: Bool }
 
-const orders: List<Order> = List.filled_by(700, n => {
+const first_orders: List<Order> = List.filled_by(700, n => {
   (amount, is_weekend) = (n % 4 * 50, n % 7 >= 5)
   has_failed = (amount >= 100 and is_weekend) or n % 25 == 0
   Order { amount, is_weekend, region: ["north", "south", "west"][n % 3], has_failed }
 })
 
 fn first_study() -> Study<Order> {
-  var study = Study.new(orders, order => order.has_failed)
+  var study = Study.new(first_orders, order => order.has_failed)
   study.add_number("amount", order => F64(order.amount))
   study.add_flag("weekend", order => order.is_weekend)
   study.add_category("region", order => order.region)
@@ -77,4 +78,19 @@ test "the README's cause needs about 545 excess hits" {
   var study = Study.new(positions, order => order < 50_000)
   study.add_flag("gift", order => order < gifts)
   expect study.breakdown(20).rows.size == 1 + Int(gifts == 574)
+}
+
+test "a rare flag that has nothing to do with a cause can join its description" {
+  orders = batch((true, false), 999, 400)
+    + batch((true, true), 1, 0)
+    + batch((false, false), 8990, 270)
+    + batch((false, true), 10, 0)
+  var study = Study.new(orders, order => order.is_hit)
+  study.add_flag("gift", order => order.kind.0)
+  study.add_flag("staff", order => order.kind.1)
+  report = study.search(20)
+  expect listed(report) == ["gift and not staff: 333.1", "gift: 333.0", "not staff: 0.7"]
+  expect report.groups.map(group => group.size) == [999, 1000, 9989]
+  expect summary(study.breakdown(20))
+    == ["gift and not staff: 999 400 370.0 26.6", "everything else: 9001 270 - -"]
 }

@@ -74,3 +74,16 @@ test "a breakdown's tie goes by the records that a cause would take" {
     Nothing else stands out.
     """
 }
+
+test "flags that are set on the same records are all listed, and overlap the first" {
+  orders = batch(true, 200, 90) + batch(false, 800, 10)
+  var study = Study.new(orders, order => order.is_hit)
+  for name in ["a", "b", "c"] { study.add_flag(name, order => order.kind) }
+  expect study.search(20).text() == """
+    1,000 records, 100 hits (10.0%)
+    #  description  size  hits   rate  excess  overlap
+    1  a             200    90  45.0%    70.0  -
+    2  b             200    90  45.0%    70.0  200 in #1
+    3  c             200    90  45.0%    70.0  200 in #1
+    """
+}
