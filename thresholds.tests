@@ -1,10 +1,12 @@
+import ./tests/helpers/sequences { counting }
+
 fn edges(count: BandCount, values: [F64]) -> List<F64> {
   choose(:bands(count), values.map(value => some(value)))
 }
 
-fn counting(from: Int, to: Int) -> List<F64> { List.filled_by(to - from, at => F64(from + at)) }
+fn floats(numbers: [Int]) -> List<F64> { numbers.map(number => F64(number)) }
 
-expect edges(4, counting(0, 100).reversed()) == [25.0, 50.0, 75.0]
+expect edges(4, floats(counting(0, 99)).reversed()) == [25.0, 50.0, 75.0]
 expect edges(4, []).is_empty() and edges(4, [7.0, 7.0]).is_empty()
 expect edges(Int.max_value(), [3.0, 1.0, 2.0]) == [2.0, 3.0]
 expect edges(2, [F64.infinity(), -F64.infinity()]) == [F64.infinity()]
@@ -27,7 +29,8 @@ test "a feature with few values is cut at each, however rare" {
 }
 
 test "a feature that's nearly always 0 is cut on both sides of 0" {
-  expect edges(4, counting(-5, 0) + List.filled(990, 0.0) + counting(1, 6)) == [-3.0, 0.0, 1.0]
+  values = counting(-5, -1) + List.filled(990, 0) + counting(1, 5)
+  expect edges(4, floats(values)) == [-3.0, 0.0, 1.0]
 }
 
 test "a band with an odd number of records is split nearest to its true middle" {

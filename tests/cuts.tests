@@ -1,6 +1,7 @@
 // Works out a number's cuts from the rules in NOTES.md, in whole numbers, and compares them with
 // the package's.
 import subgroups { BandCount, Cuts, Study }
+import ./helpers/sequences { counting }
 
 pub type Amount = thousandths(i16) | minus_zero | infinity | minus_infinity
 
@@ -85,10 +86,6 @@ test "a number gets eight bands unless the caller says otherwise" {
   expect chosen_cuts(up_to_24, :bands(3)) == [8.0, 16.0]
   expect chosen_cuts(up_to_24, :bands(23)).size == 22
   expect chosen_cuts(up_to_24, :bands(each(24, 1000))).size == 23
-}
-
-fn counting(from: Int, through: Int) -> List<Int> {
-  List.filled_by(through + 1 - from, at => from + at)
 }
 
 fn cuts_of_whole(numbers: [Int], band_count: BandCount, missing_count: Size = 0) -> List<F64> {
