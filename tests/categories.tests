@@ -2,7 +2,7 @@
 // description that some record fits.
 import random
 import subgroups { Direction, Study }
-import ./model { Query, limits_of, with_random_limits }
+import ./helpers/queries { Query, limits_of, with_random_limits }
 
 // Each feature is a category, whose values are one character each so that they sort as the numbers
 // do.
