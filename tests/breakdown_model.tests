@@ -10,7 +10,7 @@ fn break_down(cases: [Case], request: Request) -> Breakdown {
   query = request.query
   study_of(cases, query.band_count).breakdown(
     query.min_size,
-    query.top,
+    request.max_causes,
     query.max_conditions,
     query.direction,
     request.min_strength,
@@ -56,8 +56,8 @@ test "a breakdown agrees with the model on any few cases" (
   min_strength: Few,
   direction: Direction,
 ) {
-  query = Query { min_size, top: max_causes, max_conditions, direction }
-  _ = expect_model_agrees(cases.first_items(24), Request { query, min_strength })
+  query = Query { min_size, max_conditions, direction }
+  _ = expect_model_agrees(cases.first_items(24), Request { query, max_causes, min_strength })
 }
 
 test "a breakdown agrees with the model where features act together" {
@@ -69,13 +69,18 @@ test "a breakdown agrees with the model where features act together" {
     if rng.chance(0.3) { spread_out(edit cases, edit rng) }
     query = Query {
       min_size: rng.below(1 + cases.size / 10),
-      top: [0, 1, 2, 5, 20][seed % 5],
       max_conditions: rng.between(1, 3),
       direction: Direction.all[seed % 3],
       band_count: rng.between(2, 5),
     }
 
-    request = Request { query, min_strength: rng.below(4), known: random_known(edit rng) }
+    request = Request {
+      query,
+      max_causes: [0, 1, 2, 5, 20][seed % 5],
+      min_strength: rng.below(4),
+      known: random_known(edit rng),
+    }
+
     results.push(expect_model_agrees(cases, request))
   }
 
@@ -98,14 +103,13 @@ test "a breakdown with limits agrees with the model on any few cases" (
 ) {
   query = Query {
     min_size,
-    top: max_causes,
     max_conditions: 2,
     direction,
     lowest: 25 * lowest,
     highest: 25 * highest,
   }
 
-  _ = expect_model_agrees(cases.first_items(24), Request { query, min_strength: 0 })
+  _ = expect_model_agrees(cases.first_items(24), Request { query, max_causes, min_strength: 0 })
 }
 
 test "a breakdown with limits agrees with the model where features act together" {
@@ -116,12 +120,17 @@ test "a breakdown with limits agrees with the model where features act together"
     cases = random_cases(edit rng, [12, 40, 130, 300][seed % 4])
     query = Query {
       min_size: rng.below(1 + cases.size / 10),
-      top: [0, 1, 2, 5, 20][seed % 5],
       max_conditions: rng.between(1, 3),
       direction: Direction.all[seed % 3],
     }
 
-    unlimited = Request { query, min_strength: rng.below(3), known: random_known(edit rng) }
+    unlimited = Request {
+      query,
+      max_causes: [0, 1, 2, 5, 20][seed % 5],
+      min_strength: rng.below(3),
+      known: random_known(edit rng),
+    }
+
     request = Request { ..unlimited, query: with_random_limits(query, edit rng) }
     result = expect_model_agrees(cases, request)
     if result != break_down(cases, unlimited) { changed.push(result) }
@@ -138,8 +147,8 @@ test "the order of the cases changes only a breakdown's positions" (
   var rng = random.new(seed)
   var cases = random_cases(edit rng, 40)
   if rng.chance(0.5) { spread_out(edit cases, edit rng) }
-  query = Query { min_size: 2, top: 4, max_conditions: 3, direction }
-  request = Request { query, min_strength: 1, known: random_known(edit rng) }
+  query = Query { min_size: 2, max_conditions: 3, direction }
+  request = Request { query, max_causes: 4, min_strength: 1, known: random_known(edit rng) }
   before = break_down(cases, request).text()
   rng.shuffle(edit cases)
   expect break_down(cases, request).text() == before

@@ -24,7 +24,7 @@ fn parts_of(choice: Choice, most: Int) -> List<Choice> {
   parts
 }
 
-fn model_list(sales: [Sale], query: Query) -> List<(List<Text>, Int, Int)> {
+fn model_list(sales: [Sale], query: Query, top: Int) -> List<(List<Text>, Int, Int)> {
   var tallies = Map<Choice, Tally>()
   for sale in sales {
     own = List.filled_by(sale.values.size, feature => (feature, sale.values[feature]))
@@ -56,20 +56,20 @@ fn model_list(sales: [Sale], query: Query) -> List<(List<Text>, Int, Int)> {
 
   listed.sort()
   listed.sort_by(choice => (-scores[choice], choice.size, tallies[choice].size))
-  listed.first_items(query.top).map(choice => {
+  listed.first_items(top).map(choice => {
     names = choice.map(((feature, value)) => "f{feature}{letter(value)}")
     (names, tallies[choice].size, tallies[choice].hits)
   })
 }
 
-fn actual_list(sales: [Sale], query: Query) -> List<(List<Text>, Int, Int)> {
+fn actual_list(sales: [Sale], query: Query, top: Int) -> List<(List<Text>, Int, Int)> {
   var study = Study.new(sales, sale => sale.is_hit)
   for feature in 0..sales[0].values.size {
     study.add_category("f{feature}", sale => letter(sale.values[feature]))
   }
 
   report =
-    study.search(query.min_size, query.top, query.max_conditions, query.direction, limits_of(query))
+    study.search(query.min_size, top, query.max_conditions, query.direction, limits_of(query))
   report.groups.map(group => {
     names = group.conditions.map(condition => {
       :equals(value) = condition.test else panic("every feature is a category")
@@ -106,14 +106,14 @@ test "a search agrees with the tally where rare categories meet" {
     sales = random_sales(edit rng)
     var query = Query {
       min_size: rng.below(6),
-      top: [1, 3, 10, 60, 200][seed % 5],
       max_conditions: rng.between(2, 4),
       direction: Direction.all[seed % 3],
     }
 
     if seed % 2 == 0 { query = with_random_limits(query, edit rng) }
-    listed = actual_list(sales, query)
-    expect listed == model_list(sales, query)
+    top = [1, 3, 10, 60, 200][seed % 5]
+    listed = actual_list(sales, query, top)
+    expect listed == model_list(sales, query, top)
     for (names, _, _) in listed { lengths.add(names.size) }
   }
 

@@ -5,17 +5,17 @@ import ./helpers/cases { Case, random_cases, spread_out, study_of }
 import ./helpers/queries { Few, Quarters, Query, limits_of, with_random_limits }
 import ./models/search { fitting, model_conditions, model_groups }
 
-fn search(cases: [Case], query: Query) -> Report {
+fn search(cases: [Case], query: Query, top: Int) -> Report {
   study_of(cases, query.band_count)
-    .search(query.min_size, query.top, query.max_conditions, query.direction, limits_of(query))
+    .search(query.min_size, top, query.max_conditions, query.direction, limits_of(query))
 }
 
-fn expect_model_agrees(cases: [Case], query: Query) -> Report {
-  report = search(cases, query)
+fn expect_model_agrees(cases: [Case], query: Query, top: Int) -> Report {
+  report = search(cases, query, top)
   expect report.size == cases.size and report.hits == cases.count(case => case.is_hit)
 
   conditions = model_conditions(cases, query.band_count)
-  expect report.groups == model_groups(cases, conditions, query)
+  expect report.groups == model_groups(cases, conditions, query, top)
 
   study = study_of(cases, query.band_count)
   expect study.conditions() == conditions
@@ -33,12 +33,8 @@ test "a search agrees with the model on any few cases" (
   max_conditions: Few,
   direction: Direction,
 ) {
-  _ = expect_model_agrees(cases.first_items(24), Query {
-    min_size,
-    top: top * top,
-    max_conditions,
-    direction,
-  })
+  query = Query { min_size, max_conditions, direction }
+  _ = expect_model_agrees(cases.first_items(24), query, top * top)
 }
 
 test "a search agrees with the model where features act together" {
@@ -49,12 +45,14 @@ test "a search agrees with the model where features act together" {
     cases = random_cases(edit rng, [12, 40, 130, 400][seed % 4])
     query = Query {
       min_size: rng.below(1 + cases.size / rng.between(3, 20)),
-      top: [1, 2, 5, 20, 60][seed % 5],
       max_conditions: rng.between(2, 4),
       direction: Direction.all[seed % 3],
     }
 
-    for group in expect_model_agrees(cases, query).groups { lengths.add(group.conditions.size) }
+    top = [1, 2, 5, 20, 60][seed % 5]
+    for group in expect_model_agrees(cases, query, top).groups {
+      lengths.add(group.conditions.size)
+    }
   }
 
   expect lengths == Set.of([1, 2, 3, 4])
@@ -68,14 +66,15 @@ test "a search with limits agrees with the model on any few cases" (
   lowest: Quarters,
   highest: Quarters,
 ) {
-  _ = expect_model_agrees(cases.first_items(24), Query {
+  query = Query {
     min_size,
-    top,
     max_conditions: 2,
     direction,
     lowest: 25 * lowest,
     highest: 25 * highest,
-  })
+  }
+
+  _ = expect_model_agrees(cases.first_items(24), query, top)
 }
 
 test "a search with limits agrees with the model where features act together" {
@@ -86,14 +85,14 @@ test "a search with limits agrees with the model where features act together" {
     cases = random_cases(edit rng, [12, 40, 130, 300][seed % 4])
     unlimited = Query {
       min_size: rng.below(1 + cases.size / 10),
-      top: [1, 2, 3, 5, 20][seed % 5],
       max_conditions: rng.between(2, 4),
       direction: Direction.all[seed % 3],
     }
 
+    top = [1, 2, 3, 5, 20][seed % 5]
     query = with_random_limits(unlimited, edit rng)
-    before = search(cases, unlimited).groups.map(group => group.conditions)
-    for group in expect_model_agrees(cases, query).groups {
+    before = search(cases, unlimited, top).groups.map(group => group.conditions)
+    for group in expect_model_agrees(cases, query, top).groups {
       if not before.has(group.conditions) { moved_up.add(group.conditions.size) }
       if 0 < group.hits < group.size and 100 * group.hits == query.lowest * group.size {
         at_a_limit += 1
@@ -106,7 +105,7 @@ test "a search with limits agrees with the model where features act together" {
 
 test "a search agrees with the model where some categories are rare" {
   set_time_limit(120s)
-  query = Query { min_size: 2, top: 30, max_conditions: 3, direction: each(Direction.all) }
+  query = Query { min_size: 2, max_conditions: 3, direction: each(Direction.all) }
   var listed = List<Group>()
   for seed in 0..4 {
     var rng = random.new(seed)
@@ -122,7 +121,7 @@ test "a search agrees with the model where some categories are rare" {
     })
 
     for at in 0..60 { cases[at].kind = "{1 + rng.below(15)}" }
-    listed.append(expect_model_agrees(cases, query).groups)
+    listed.append(expect_model_agrees(cases, query, top: 30).groups)
   }
 
   expect listed.any(group => group.size == 2 and group.conditions.size > 1)
@@ -137,13 +136,12 @@ test "a search agrees with the model where bands have to be chosen" {
     spread_out(edit cases, edit rng)
     query = Query {
       min_size: rng.below(10),
-      top: 12,
       max_conditions: 3,
       direction: Direction.all[seed % 3],
       band_count: rng.between(2, 10),
     }
 
-    listed.append(expect_model_agrees(cases, query).groups)
+    listed.append(expect_model_agrees(cases, query, top: 12).groups)
   }
 
   expect listed.any(group => group.conditions.count(condition => condition.feature == "x") == 2)
@@ -154,13 +152,13 @@ test "the order of the cases doesn't matter" (seed: u32, direction: Direction, i
   var rng = random.new(seed)
   var cases = random_cases(edit rng, 30)
   if is_spread { spread_out(edit cases, edit rng) }
-  query = Query { min_size: 2, top: 8, max_conditions: 3, direction }
-  before = search(cases, query)
+  query = Query { min_size: 2, max_conditions: 3, direction }
+  before = search(cases, query, top: 8)
   rng.shuffle(edit cases)
-  expect search(cases, query) == before
+  expect search(cases, query, top: 8) == before
 
   // The text tells -0 from 0, which == doesn't.
-  expect search(cases, query).text() == before.text()
+  expect search(cases, query, top: 8).text() == before.text()
 }
 
 fn standings(report: Report) -> List<(F64, Int, Size)> {
@@ -175,6 +173,6 @@ test "which way round a flag is written doesn't decide how large a listed group 
   var rng = random.new(seed)
   cases = random_cases(edit rng, 30)
   opposites = cases.map(case => Case { ..case, a: case.a.map(a => not a), b: not case.b })
-  query = Query { min_size: 2, top, max_conditions: 3, direction }
-  expect standings(search(opposites, query)) == standings(search(cases, query))
+  query = Query { min_size: 2, max_conditions: 3, direction }
+  expect standings(search(opposites, query, top)) == standings(search(cases, query, top))
 }

@@ -6,9 +6,9 @@ pub type Few = Int where 0 <= it <= 3
 
 pub type Quarters = Int where 0 <= it <= 4
 
+// A search takes this and its `top`.
 pub data Query {
   min_size: Int,
-  top: Int,
   max_conditions: Int,
   direction: Direction,
   band_count: BandCount = 8,
@@ -17,8 +17,13 @@ pub data Query {
   highest: Int = 100,
 }
 
-// The query's `top` is the most causes to find.
-pub data Request { query: Query, min_strength: Size, known: List<List<Condition>> = [] }
+// All that a breakdown takes.
+pub data Request {
+  query: Query,
+  max_causes: Int,
+  min_strength: Size,
+  known: List<List<Condition>> = [],
+}
 
 pub fn limits_of(query: Query) -> RateLimits {
   RateLimits(F64(query.lowest) / 100.0, F64(query.highest) / 100.0)

@@ -1,7 +1,7 @@
 // Runs the model of a search on the raw records that are left, once for each cause.
 import subgroups { Breakdown, Condition, Group, Row }
 import ../helpers/cases { Case }
-import ../helpers/queries { Query, Request }
+import ../helpers/queries { Request }
 import ./search { fitting, hits_in, model_conditions, model_groups }
 
 // Says which row each case is in. One that fits no description is in the row after the last.
@@ -30,11 +30,11 @@ pub fn model_breakdown(cases: [Case], request: Request) -> Breakdown {
   conditions = model_conditions(cases, request.query.band_count)
   var descriptions = copy request.known, has_more = false
   var strengths = List.filled<F64?>(descriptions.size, none)
-  for found in 0..=request.query.top {
+  for found in 0..=request.max_causes {
     left = positions_in(rows_of(cases, descriptions), descriptions.size).map(at => cases[at])
-    [group] = model_groups(left, conditions, Query { ..request.query, top: 1 }) else break
+    [group] = model_groups(left, conditions, request.query, top: 1) else break
     if not is_strong_enough(group, left, request.min_strength) { break }
-    if found == request.query.top {
+    if found == request.max_causes {
       has_more = true
     } else {
       descriptions.push(group.conditions)

@@ -61,7 +61,7 @@ fn choices(items: [Int], most: Int) -> List<List<Int>> {
   all
 }
 
-pub fn model_groups(cases: [Case], conditions: [Condition], query: Query) -> List<Group> {
+pub fn model_groups(cases: [Case], conditions: [Condition], query: Query, top: Int) -> List<Group> {
   var scores = Map<List<Int>, Int>(), sizes = Map<List<Int>, Int>()
   for choice in choices(List.filled_by(conditions.size, at => at), query.max_conditions) {
     group = fitting(cases, choice.map(at => conditions[at]))
@@ -87,7 +87,7 @@ pub fn model_groups(cases: [Case], conditions: [Condition], query: Query) -> Lis
 
   listed.sort()
   listed.sort_by(choice => (-scores[choice], choice.size, sizes[choice]))
-  best = listed.first_items(query.top).map(choice => choice.map(at => conditions[at]))
+  best = listed.first_items(top).map(choice => choice.map(at => conditions[at]))
   best.map(description => {
     group = fitting(cases, description)
     Group {
