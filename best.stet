@@ -4,10 +4,10 @@
 part proofs/best
 
 import ./condition { Condition, includes }
+import ./criteria { Criteria }
 import ./dataset { Dataset }
 import ./rate_limits { has_rate_within }
 import ./score { Direction, exact_score }
-import ./search { Options }
 
 // Any list of conditions at all.
 pub spec data Description { conditions: List<Condition> }
@@ -43,17 +43,17 @@ pub spec fn beats_all_shorter(
 }
 
 // Says whether a description would be listed, if there were room for them all.
-pub spec fn qualifies(dataset: Dataset, description: [Condition], options: Options) -> Bool {
+pub spec fn qualifies(dataset: Dataset, description: [Condition], criteria: Criteria) -> Bool {
   opaque
   dataset.offers_in_order(description)
-    and 1 <= description.size <= options.max_conditions
-    and dataset.count_fitting(description) >= options.min_size
+    and 1 <= description.size <= criteria.max_conditions
+    and dataset.count_fitting(description) >= criteria.min_size
     and has_rate_within(
       dataset.count_fitting_hits(description),
       dataset.count_fitting(description),
-      options.limits,
+      criteria.limits,
     )
-    and beats_all_shorter(dataset, description, options.direction)
+    and beats_all_shorter(dataset, description, criteria.direction)
 }
 
 // The higher score wins, then the shorter description, then the one with fewer records, and then
@@ -75,15 +75,20 @@ pub spec fn is_better(
   }
 }
 
-pub spec fn is_best_list(dataset: Dataset, listed: [List<Condition>], options: Options) -> Bool {
-  listed.size <= options.top
-    and (every description in listed { qualifies(dataset, description, options) })
+pub spec fn is_best_list(
+  dataset: Dataset,
+  listed: [List<Condition>],
+  criteria: Criteria,
+  top: Int,
+) -> Bool {
+  listed.size <= top
+    and (every description in listed { qualifies(dataset, description, criteria) })
     and (every j in 0..listed.size {
-      every i in 0..j { is_better(dataset, listed[i], listed[j], options.direction) }
+      every i in 0..j { is_better(dataset, listed[i], listed[j], criteria.direction) }
     })
     and every other: Description {
-      if qualifies(dataset, other.conditions, options) {
-        is_listed_or_beaten(dataset, other.conditions, listed, options)
+      if qualifies(dataset, other.conditions, criteria) {
+        is_listed_or_beaten(dataset, other.conditions, listed, criteria.direction, top)
       }
     }
 }
@@ -92,9 +97,10 @@ pub spec fn is_listed_or_beaten(
   dataset: Dataset,
   other: [Condition],
   listed: [List<Condition>],
-  options: Options,
+  direction: Direction,
+  top: Int,
 ) -> Bool {
   (any description in listed { identical(description, other) })
-    or (listed.size == options.top
-      and every description in listed { is_better(dataset, description, other, options.direction) })
+    or (listed.size == top
+      and every description in listed { is_better(dataset, description, other, direction) })
 }

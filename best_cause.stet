@@ -5,12 +5,11 @@
 part proofs/best_cause
 
 import ./best { Description, is_made_from_fewer }
-import ./cause { Criteria }
 import ./condition { Condition }
+import ./criteria { CauseCriteria, Criteria }
 import ./dataset { Dataset }
 import ./rate_limits { has_rate_within }
 import ./score { Direction, exact_score }
-import ./search { Options }
 import ./strength
 
 pub spec fn size_among(dataset: Dataset, left: [Int], description: [Condition]) -> Int {
@@ -88,24 +87,24 @@ pub spec fn is_next_cause(
   dataset: Dataset,
   left: [Int],
   description: [Condition],
-  criteria: Criteria,
+  criteria: CauseCriteria,
 ) -> Bool {
   opaque
-  qualifies(dataset, left, description, criteria)
+  qualifies(dataset, left, description, criteria.group)
     and is_strong(dataset, left, description, criteria.min_strength)
     and every other: Description {
-      if qualifies(dataset, left, other.conditions, criteria) {
+      if qualifies(dataset, left, other.conditions, criteria.group) {
         identical(description, other.conditions)
-          or is_better(dataset, left, description, other.conditions, criteria.direction)
+          or is_better(dataset, left, description, other.conditions, criteria.group.direction)
       }
     }
 }
 
 // Says whether any description at all, the best or not, both qualifies and is strong enough.
-pub spec fn has_cause(dataset: Dataset, left: [Int], criteria: Criteria) -> Bool {
+pub spec fn has_cause(dataset: Dataset, left: [Int], criteria: CauseCriteria) -> Bool {
   opaque
   any description: Description {
-    qualifies(dataset, left, description.conditions, criteria)
+    qualifies(dataset, left, description.conditions, criteria.group)
       and is_strong(dataset, left, description.conditions, criteria.min_strength)
   }
 }

@@ -3,8 +3,9 @@
 part breakdown_text, proofs/breakdown
 
 import ./best_cause { has_cause, hits_among, is_next_cause, size_among }
-import ./cause { Criteria }
+import ./cause
 import ./condition { Condition, everything_else }
+import ./criteria { CauseCriteria }
 import ./dataset { Dataset, Problem }
 import ./selection { Selection }
 
@@ -39,7 +40,7 @@ pub fn build(
   dataset: Dataset,
   known: [List<Condition>],
   max_causes: Size,
-  criteria: Criteria,
+  criteria: CauseCriteria,
 ) -> Breakdown {
   claim succeeds == every description in known { can_be_known(dataset, description) }
   claim if succeeds { has_true_counts(result, dataset) and adds_up(result) }
@@ -177,7 +178,7 @@ spec fn is_in_place(
   dataset: Dataset,
   left: [Int],
   known: [List<Condition>],
-  criteria: Criteria,
+  criteria: CauseCriteria,
 ) -> Bool {
   row.fits is some(fits)
     and fits == dataset.count_fitting(row.conditions)
@@ -186,7 +187,7 @@ spec fn is_in_place(
     } else {
       is_next_cause(dataset, left, row.conditions, criteria)
         and row.strength is not none
-        and row.size >= max(criteria.min_size, 1)
+        and row.size >= max(criteria.group.min_size, 1)
     }
 }
 
@@ -195,7 +196,7 @@ pub spec fn has_right_rows(
   dataset: Dataset,
   known: [List<Condition>],
   max_causes: Int,
-  criteria: Criteria,
+  criteria: CauseCriteria,
 ) -> Bool {
   rows = breakdown.rows
   last = rows.size - 1

@@ -2,26 +2,17 @@
 
 import ./best_cause
 import ./condition { Condition }
+import ./criteria { CauseCriteria }
 import ./dataset { Dataset }
-import ./rate_limits { RateLimits }
-import ./score { Counts, Direction }
-import ./search { Options }
+import ./score { Counts }
+import ./search
 import ./strength { Strength }
-
-// What a description has to meet to be a cause.
-pub data Criteria {
-  min_size: Size,
-  max_conditions: Size,
-  direction: Direction,
-  min_strength: Size,
-  limits: RateLimits,
-}
 
 pub data Cause { conditions: List<Condition>, strength: F64 }
 
 // Returns the group that a search would list first if there were only these records, unless it's
 // too weak. Any other group within the limits would be no stronger.
-pub fn next(dataset: Dataset, left: [Size], criteria: Criteria) -> Cause? {
+pub fn next(dataset: Dataset, left: [Size], criteria: CauseCriteria) -> Cause? {
   proved require every record in left { record < dataset.hits.total }
   claim (result is not none) == best_cause.has_cause(dataset, left, criteria)
   claim if result is some(cause) {
@@ -29,18 +20,8 @@ pub fn next(dataset: Dataset, left: [Size], criteria: Criteria) -> Cause? {
   }
 
   remainder = dataset.gather(left)
-  options = Options {
-    min_size: criteria.min_size,
-    top: 1,
-    max_conditions: criteria.max_conditions,
-    direction: criteria.direction,
-    limits: criteria.limits,
-  }
-
-  found = search.run(remainder, options)
-  proof best_cause.first_is_next_cause(
-    remainder, dataset, left, found.descriptions, criteria, options,
-  )
+  found = search.run(remainder, criteria.group, top: 1)
+  proof best_cause.first_is_next_cause(remainder, dataset, left, found.descriptions, criteria)
   conditions = try found.descriptions.first()
   proof best_cause.counts_are_kept(remainder, dataset, left, conditions)
   (group, overall) = (count(remainder, conditions), count(remainder, []))

@@ -5,9 +5,9 @@ part report_text, proofs/report, proofs/checks
 
 import ./best
 import ./condition { Condition, includes }
+import ./criteria { Criteria }
 import ./dataset { Dataset }
 import ./score { Counts, Direction, Scoring, exact_score }
-import ./search { Options }
 import ./selection { Selection }
 
 pub data Group {

@@ -9,26 +9,19 @@ import ./cover {
   Cover, Index, Lists, count_by_position, count_on_side, is_worth_trying, records_with,
   sides_add_up, stands_for,
 }
+import ./criteria { Criteria }
 import ./dataset { Dataset }
 import ./leaders { Leader, Leaders, Rank, outranks }
 import ./lookup { Least, Lookup, has_enough, has_position, is_cut_from }
 import ./members { Members, either_list_counts, is_ascending, list_counts_as_set }
-import ./rate_limits { RateLimits, has_rate_within }
-import ./score { Counts, Direction, Scoring, exact_score }
-
-pub data Options {
-  min_size: Size,
-  top: Size,
-  max_conditions: Size,
-  direction: Direction,
-  limits: RateLimits,
-}
+import ./rate_limits { has_rate_within }
+import ./score { Counts, Scoring, exact_score }
 
 // The descriptions are best first. `scored` counts all that were scored on the way.
 pub data Found { descriptions: List<List<Condition>>, scored: Size }
 
-type Search { options: Options, scoring: Scoring, covers: [Cover], everything: Cover }
-  claim @scoring.direction == @options.direction
+type Search { criteria: Criteria, top: Size, scoring: Scoring, covers: [Cover], everything: Cover }
+  claim @scoring.direction == @criteria.direction
   claim every cover in @covers { cover.is_out_of(@scoring.overall) }
   claim @everything.is_out_of(@scoring.overall)
   claim every record in 0..@scoring.overall.hits { @everything.hits.has(record) }
@@ -48,18 +41,19 @@ data Scope { total: Counts, hits: ProofOnly<List<Int>>, misses: ProofOnly<List<I
 // A condition, its cover within the scope, and the node that adding it led to.
 data Branch { condition: Size, cover: read Cover, node: Node }
 
-pub fn run(dataset: Dataset, options: Options) -> Found {
-  claim best.is_best_list(dataset, result.descriptions, options)
+pub fn run(dataset: Dataset, criteria: Criteria, top: Size) -> Found {
+  claim best.is_best_list(dataset, result.descriptions, criteria, top)
 
-  index = Index.of(dataset, options.min_size)
+  index = Index.of(dataset, criteria.min_size)
   search = Search {
-    options,
-    scoring: Scoring { overall: index.overall, direction: options.direction },
+    criteria,
+    top,
+    scoring: Scoring { overall: index.overall, direction: criteria.direction },
     covers: index.covers,
     everything: Cover.everything(index.overall),
   }
 
-  var progress = Progress { leaders: Leaders.new(options.top) }
+  var progress = Progress { leaders: Leaders.new(top) }
   root = Node { counts: index.overall, to_beat: 0 }
   scope = Scope {
     total: index.overall,
@@ -90,7 +84,7 @@ fn Search.refine(
   candidates: [Branch],
   edit progress: Progress,
 ) {
-  decreases (@options.max_conditions - description.size, 2)
+  decreases (@criteria.max_conditions - description.size, 2)
   proved require @is_description(description)
   proved require @is_node_of(node, description)
   proved require @is_scope_of(scope, description) and @is_cover_in(scope, cover, description)
@@ -112,7 +106,7 @@ fn Search.refine(
     shorter_is_smaller(description, rank.description)
   }
 
-  if description.size >= @options.max_conditions { return }
+  if description.size >= @criteria.max_conditions { return }
   var branches = List<Branch>()
   for done, candidate in candidates {
     invariant branches.all_distinct(branch => branch.condition)
@@ -147,7 +141,7 @@ fn Search.refine(
     }
   }
 
-  if description.size + 1 == @options.max_conditions { return }
+  if description.size + 1 == @criteria.max_conditions { return }
 
   prove every rank: Rank {
     every branch in branches {
@@ -186,8 +180,8 @@ fn Search.follow(
   branches: [Branch],
   edit progress: Progress,
 ) {
-  decreases (@options.max_conditions - description.size, 1)
-  require description.size < @options.max_conditions
+  decreases (@criteria.max_conditions - description.size, 1)
+  require description.size < @criteria.max_conditions
   proved require @are_sound(progress.leaders)
   proved require @can_follow(description, cover, scope, branches)
   claim @are_sound(progress.leaders)
@@ -243,8 +237,8 @@ fn Search.follow_common(
   at: Size,
   edit progress: Progress,
 ) {
-  decreases (@options.max_conditions - description.size, 0)
-  require description.size < @options.max_conditions
+  decreases (@criteria.max_conditions - description.size, 0)
+  require description.size < @criteria.max_conditions
   proved require @are_sound(progress.leaders)
   proved require @can_follow(description, cover, scope, branches) and at < branches.size
   proved require not branches[at].cover.is_rare()
@@ -279,8 +273,8 @@ fn Search.follow_rare(
   edit lookup: Lookup,
   edit progress: Progress,
 ) {
-  decreases (@options.max_conditions - description.size, 0)
-  require description.size < @options.max_conditions
+  decreases (@criteria.max_conditions - description.size, 0)
+  require description.size < @criteria.max_conditions
   proved require @are_sound(progress.leaders)
   proved require @can_follow(description, cover, scope, branches) and at < branches.size
   proved require branches[at].cover.is_rare() and is_lookup_of(lookup, branches, scope)
@@ -307,7 +301,7 @@ fn Search.follow_rare(
   everything = Cover.everything(inner.total)
   proof @inner_scope_holds_all(inner, scope, narrower, group, longer, everything)
 
-  least = Least { size: @options.min_size, hits: @fewest_hits(branch.node, progress.leaders) }
+  least = Least { size: @criteria.min_size, hits: @fewest_hits(branch.node, progress.leaders) }
   parts = lookup.common_parts(group) + lookup.rare_parts(group, at, least)
   prove every part in parts {
     part.position < branches.size
@@ -348,7 +342,7 @@ fn Search.try_adding(
   candidate: Branch,
   edit progress: Progress,
 ) -> Branch? {
-  proved require @is_description(description) and description.size < @options.max_conditions
+  proved require @is_description(description) and description.size < @criteria.max_conditions
   proved require @is_node_of(node, description)
   proved require @is_scope_of(scope, description) and @is_cover_in(scope, cover, description)
   proved require @is_candidate(candidate, description, scope)
@@ -390,7 +384,7 @@ fn Search.try_adding(
   counts.misses = cover.misses.count_shared(added.misses)
 
   progress.scored += 1
-  if counts.size() < @options.min_size { return none }
+  if counts.size() < @criteria.min_size { return none }
   proof @useless_is_never_listed(
     description, candidate.condition, node.counts, sibling.counts, counts,
   )
@@ -403,7 +397,7 @@ fn Search.try_adding(
   // A group that's outside the limits still has a branch, since a part of it may be within them.
   if score > to_beat
       and progress.leaders.could_admit(score)
-      and @options.limits.allow(counts.hits, counts.size()) {
+      and @criteria.limits.allow(counts.hits, counts.size()) {
     longer = (description + [candidate.condition]).sorted()
     proof @listable_when_it_beats_shorter(extended, longer)
     if @beats_shorter(score, @everything, longer, description.size, proof_only([])) {
@@ -424,7 +418,7 @@ fn Search.is_promising(self, node: Node, leaders: Leaders) -> Bool {
     if @is_owed(rank, leaders) and @is_within(rank, node) { @bound_holds(rank, node.counts) }
   }
 
-  @scoring.best_within(node.counts, @options.min_size) is some(bound)
+  @scoring.best_within(node.counts, @criteria.min_size) is some(bound)
     and bound > node.to_beat
     and leaders.could_admit(bound)
 }
@@ -454,7 +448,7 @@ fn Search.fewest_hits(self, node: Node, leaders: Leaders) -> Size {
 fn Search.is_useless(self, without: Counts, narrowed: Counts) -> Bool {
   claim if result { @drops_only_help(without, narrowed) }
 
-  match @options.direction {
+  match @criteria.direction {
     :higher => narrowed.misses == without.misses
     :lower => narrowed.hits == without.hits
     :either => narrowed == without

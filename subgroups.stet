@@ -4,9 +4,9 @@ pub module
 
 import ./best
 import ./breakdown
-import ./cause { Criteria }
 import ./column { Categories }
 import ./condition { flag_value, includes, is_named, number_value }
+import ./criteria { CauseCriteria, Criteria }
 import ./dataset { Dataset }
 import ./rate_limits { no_limits }
 import ./report
@@ -116,13 +116,12 @@ pub fn Study.search(
   limits: RateLimits = no_limits,
 ) -> Report {
   // The groups are the ones that trying every description would give, best first.
-  claim best.is_best_list(@dataset, result.groups.map(group => group.conditions), search.Options {
-    min_size,
+  claim best.is_best_list(
+    @dataset,
+    result.groups.map(group => group.conditions),
+    Criteria { min_size, max_conditions, direction, limits },
     top,
-    max_conditions,
-    direction,
-    limits,
-  })
+  )
 
   claim report.has_true_counts(result, @dataset)
   claim every group in result.groups { group.size >= min_size }
@@ -138,13 +137,13 @@ pub fn Study.search(
   // The report's own checks on the search never fail.
   claim report.reject never called
 
-  options = search.Options { min_size, top, max_conditions, direction, limits }
-  found = search.run(@dataset, options)
-  proof best.groups_are_real(@dataset, found.descriptions, options)
+  criteria = Criteria { min_size, max_conditions, direction, limits }
+  found = search.run(@dataset, criteria, top)
+  proof best.groups_are_real(@dataset, found.descriptions, criteria, top)
   prove every description in found.descriptions {
     report.passes_checks(@dataset, description, min_size, direction)
   } by {
-    report.qualifying_passes_checks(@dataset, description, options)
+    report.qualifying_passes_checks(@dataset, description, criteria)
   }
 
   report.build(@dataset, found.descriptions, min_size, direction, found.scored)
@@ -167,12 +166,9 @@ pub fn Study.breakdown(
   claim succeeds == every description in known { breakdown.can_be_known(@dataset, description) }
   claim if succeeds { breakdown.has_true_counts(result, @dataset) }
   claim if succeeds {
-    breakdown.has_right_rows(result, @dataset, known, max_causes, Criteria {
-      min_size,
-      max_conditions,
-      direction,
+    breakdown.has_right_rows(result, @dataset, known, max_causes, CauseCriteria {
+      group: Criteria { min_size, max_conditions, direction, limits },
       min_strength,
-      limits,
     })
   }
 
@@ -192,8 +188,8 @@ pub fn Study.breakdown(
     }
   }
 
-  criteria = Criteria { min_size, max_conditions, direction, min_strength, limits }
-  breakdown.build(@dataset, known, max_causes, criteria)
+  group = Criteria { min_size, max_conditions, direction, limits }
+  breakdown.build(@dataset, known, max_causes, CauseCriteria { group, min_strength })
 }
 
 // Returns the conditions that a search combines.

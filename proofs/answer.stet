@@ -8,7 +8,7 @@ spec fn Search.is_over(self, index: Index, dataset: Dataset) -> Bool {
     and index.is_true_to(dataset)
     and dataset.offers_in_order(index.conditions)
     and every condition: Condition {
-      if is_worth_trying(condition, dataset, @options.min_size) {
+      if is_worth_trying(condition, dataset, @criteria.min_size) {
         includes(index.conditions, condition)
       }
     }
@@ -76,7 +76,7 @@ proof fn Search.score_is_kept(
   require @is_over(index, dataset), spells(index, positions, description)
   claim @count(positions, true) + @count(positions, false) == dataset.count_fitting(description)
   claim @count(positions, true) == dataset.count_fitting_hits(description)
-  claim @score_of(positions) == best.score_of(dataset, description, @options.direction)
+  claim @score_of(positions) == best.score_of(dataset, description, @criteria.direction)
 
   @side_is_kept(index, dataset, positions, description, true)
   @side_is_kept(index, dataset, positions, description, false)
@@ -111,7 +111,7 @@ proof fn Search.beating_is_kept(
 ) {
   require @is_over(index, dataset), spells(index, positions, description)
 
-  spec direction = @options.direction
+  spec direction = @criteria.direction
   claim @beats_all_shorter(positions) == best.beats_all_shorter(dataset, description, direction)
 
   @score_is_kept(index, dataset, positions, description)
@@ -149,7 +149,7 @@ proof fn Search.qualifying_is_kept(
   description: [Condition],
 ) {
   require @is_over(index, dataset), @is_rank_of(index, rank, description)
-  claim @is_listable(rank) == best.qualifies(dataset, description, @options)
+  claim @is_listable(rank) == best.qualifies(dataset, description, @criteria)
 
   order_is_kept(index, dataset)
   @score_is_kept(index, dataset, rank.description, description)
@@ -167,7 +167,7 @@ proof fn Search.ranking_is_kept(
   second: [Condition],
 ) {
   require @is_over(index, dataset), @is_rank_of(index, a, first), @is_rank_of(index, b, second)
-  claim if outranks(a, b) { best.is_better(dataset, first, second, @options.direction) }
+  claim if outranks(a, b) { best.is_better(dataset, first, second, @criteria.direction) }
   claim if a == b { identical(first, second) }
 
   @score_is_kept(index, dataset, a.description, first)
@@ -181,7 +181,7 @@ proof fn Search.ranking_is_kept(
 
 // The index only leaves out conditions that are too rare to be in any description that qualifies.
 proof fn Search.index_has_enough(self, index: Index, dataset: Dataset, description: [Condition]) {
-  require @is_over(index, dataset), best.qualifies(dataset, description, @options)
+  require @is_over(index, dataset), best.qualifies(dataset, description, @criteria)
   claim every condition in description { includes(index.conditions, condition) } by {
     count_implied(
       range_list(0, dataset.hits.total),
@@ -203,13 +203,13 @@ proof fn Search.leaders_are_best(
     every rank: Rank { not @is_owed(rank, leaders) }
   require listed.size == leaders.list.size
   require every at, leader in leaders.list { spells(index, leader.description, listed[at]) }
-  claim best.is_best_list(dataset, listed, @options)
+  claim best.is_best_list(dataset, listed, @criteria, @top)
 
   prove every at, leader in leaders.list { @is_rank_of(index, leader.rank(), listed[at]) }
 
   prove every j in 0..listed.size {
     every i in 0..j {
-      best.is_better(dataset, listed[i], listed[j], @options.direction)
+      best.is_better(dataset, listed[i], listed[j], @criteria.direction)
     }
   } by {
     @ranking_is_kept(
@@ -223,8 +223,8 @@ proof fn Search.leaders_are_best(
   }
 
   prove every other: best.Description {
-    if best.qualifies(dataset, other.conditions, @options) {
-      best.is_listed_or_beaten(dataset, other.conditions, listed, @options)
+    if best.qualifies(dataset, other.conditions, @criteria) {
+      best.is_listed_or_beaten(dataset, other.conditions, listed, @criteria.direction, @top)
     }
   } by {
     @index_has_enough(index, dataset, other.conditions)
@@ -234,7 +234,7 @@ proof fn Search.leaders_are_best(
     prove every at, leader in leaders.list {
       (if leader.rank() == rank { identical(listed[at], other.conditions) })
         and if outranks(leader.rank(), rank) {
-          best.is_better(dataset, listed[at], other.conditions, @options.direction)
+          best.is_better(dataset, listed[at], other.conditions, @criteria.direction)
         }
     } by {
       @ranking_is_kept(index, dataset, leader.rank(), rank, listed[at], other.conditions)

@@ -2,12 +2,12 @@
 
 part of best
 
-proof fn scores_above_nothing(dataset: Dataset, description: [Condition], options: Options) {
-  require qualifies(dataset, description, options)
-  claim score_of(dataset, description, options.direction) > 0
+proof fn scores_above_nothing(dataset: Dataset, description: [Condition], criteria: Criteria) {
+  require qualifies(dataset, description, criteria)
+  claim score_of(dataset, description, criteria.direction) > 0
   claim 0 < dataset.count_fitting(description) < dataset.hits.total
 
-  unfold beats_all_shorter(dataset, description, options.direction)
+  unfold beats_all_shorter(dataset, description, criteria.direction)
   spec empty = Description { conditions: [] }
   spec records = range_list(0, dataset.hits.total)
   prove is_made_from_fewer(empty.conditions, description)
@@ -30,9 +30,9 @@ proof fn equal_offers_are_identical(dataset: Dataset, a: Condition, b: Condition
   claim identical(a, b)
 }
 
-proof fn better_is_different(dataset: Dataset, a: [Condition], b: [Condition], options: Options) {
-  require qualifies(dataset, a, options), qualifies(dataset, b, options)
-  require is_better(dataset, a, b, options.direction)
+proof fn better_is_different(dataset: Dataset, a: [Condition], b: [Condition], criteria: Criteria) {
+  require qualifies(dataset, a, criteria), qualifies(dataset, b, criteria)
+  require is_better(dataset, a, b, criteria.direction)
   claim not are_alike(a, b)
 
   prove every at in 0..min(a.size, b.size) {
@@ -42,18 +42,23 @@ proof fn better_is_different(dataset: Dataset, a: [Condition], b: [Condition], o
   }
 }
 
-pub proof fn groups_are_real(dataset: Dataset, listed: [List<Condition>], options: Options) {
-  require is_best_list(dataset, listed, options)
+pub proof fn groups_are_real(
+  dataset: Dataset,
+  listed: [List<Condition>],
+  criteria: Criteria,
+  top: Int,
+) {
+  require is_best_list(dataset, listed, criteria, top)
   claim every description in listed {
-    score_of(dataset, description, options.direction) > 0
+    score_of(dataset, description, criteria.direction) > 0
       and 0 < dataset.count_fitting(description) < dataset.hits.total
   } by {
-    scores_above_nothing(dataset, description, options)
+    scores_above_nothing(dataset, description, criteria)
   }
 
   claim every j in 0..listed.size {
     every i in 0..j { not are_alike(listed[i], listed[j]) }
   } by {
-    better_is_different(dataset, listed[i], listed[j], options)
+    better_is_different(dataset, listed[i], listed[j], criteria)
   }
 }

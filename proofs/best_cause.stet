@@ -48,14 +48,6 @@ proof fn scores_above_nothing(
   prove size_among(dataset, left, empty.conditions) == left.size
 }
 
-pub spec fn are_options_for(options: Options, criteria: Criteria) -> Bool {
-  options.top == 1
-    and options.min_size == criteria.min_size
-    and options.max_conditions == criteria.max_conditions
-    and options.direction == criteria.direction
-    and identical(options.limits, criteria.limits)
-}
-
 // The remainder may not offer `is missing`, but only if no record that's left meets it.
 proof fn qualifying_is_kept(
   remainder: Dataset,
@@ -63,10 +55,9 @@ proof fn qualifying_is_kept(
   left: [Int],
   description: [Condition],
   criteria: Criteria,
-  options: Options,
 ) {
-  require remainder.is_gathered_from(dataset, left), are_options_for(options, criteria)
-  claim best.qualifies(remainder, description, options)
+  require remainder.is_gathered_from(dataset, left)
+  claim best.qualifies(remainder, description, criteria)
     == qualifies(dataset, left, description, criteria)
 
   counts_are_kept(remainder, dataset, left, description)
@@ -101,13 +92,14 @@ proof fn better_is_stronger(
   left: [Int],
   a: [Condition],
   b: [Condition],
-  criteria: Criteria,
+  criteria: CauseCriteria,
 ) {
-  require qualifies(dataset, left, b, criteria), is_better(dataset, left, a, b, criteria.direction)
+  require qualifies(dataset, left, b, criteria.group),
+    is_better(dataset, left, a, b, criteria.group.direction)
   require is_strong(dataset, left, b, criteria.min_strength)
   claim is_strong(dataset, left, a, criteria.min_strength)
 
-  scores_above_nothing(dataset, left, b, criteria)
+  scores_above_nothing(dataset, left, b, criteria.group)
   prove score_among(dataset, left, a, :either) >= score_among(dataset, left, b, :either) > 0
 }
 
@@ -116,31 +108,37 @@ pub proof fn first_is_next_cause(
   dataset: Dataset,
   left: [Int],
   listed: [List<Condition>],
-  criteria: Criteria,
-  options: Options,
+  criteria: CauseCriteria,
 ) {
-  require remainder.is_gathered_from(dataset, left), are_options_for(options, criteria)
-  require best.is_best_list(remainder, listed, options)
+  require remainder.is_gathered_from(dataset, left)
+  require best.is_best_list(remainder, listed, criteria.group, top: 1)
 
   spec is_found = listed.size > 0 and is_strong(dataset, left, listed[0], criteria.min_strength)
   claim has_cause(dataset, left, criteria) == is_found
   claim if is_found { is_next_cause(dataset, left, listed[0], criteria) }
 
   prove every other: Description {
-    if qualifies(dataset, left, other.conditions, criteria) {
+    if qualifies(dataset, left, other.conditions, criteria.group) {
       listed.size > 0
         and (identical(listed[0], other.conditions)
-          or is_better(dataset, left, listed[0], other.conditions, criteria.direction))
+          or is_better(dataset, left, listed[0], other.conditions, criteria.group.direction))
     }
   } by {
-    qualifying_is_kept(remainder, dataset, left, other.conditions, criteria, options)
+    qualifying_is_kept(remainder, dataset, left, other.conditions, criteria.group)
     if listed.size > 0 {
-      ranking_is_kept(remainder, dataset, left, listed[0], other.conditions, criteria.direction)
+      ranking_is_kept(
+        remainder,
+        dataset,
+        left,
+        listed[0],
+        other.conditions,
+        criteria.group.direction,
+      )
     }
   }
 
   prove every other: Description {
-    if qualifies(dataset, left, other.conditions, criteria)
+    if qualifies(dataset, left, other.conditions, criteria.group)
         and is_strong(dataset, left, other.conditions, criteria.min_strength) {
       is_found
     }
@@ -152,7 +150,7 @@ pub proof fn first_is_next_cause(
 
   if is_found {
     spec first = Description { conditions: listed[0] }
-    qualifying_is_kept(remainder, dataset, left, first.conditions, criteria, options)
+    qualifying_is_kept(remainder, dataset, left, first.conditions, criteria.group)
   }
 }
 
@@ -161,11 +159,11 @@ pub proof fn cause_is_real(
   dataset: Dataset,
   left: [Int],
   description: [Condition],
-  criteria: Criteria,
+  criteria: CauseCriteria,
 ) {
   require is_next_cause(dataset, left, description, criteria)
   claim description.size > 0 and every condition in description { dataset.can_test(condition) }
-  claim size_among(dataset, left, description) >= max(criteria.min_size, 1)
+  claim size_among(dataset, left, description) >= max(criteria.group.min_size, 1)
 
-  scores_above_nothing(dataset, left, description, criteria)
+  scores_above_nothing(dataset, left, description, criteria.group)
 }

@@ -8,7 +8,7 @@ spec fn is_under_way(
   left: [Int],
   dataset: Dataset,
   known: [List<Condition>],
-  criteria: Criteria,
+  criteria: CauseCriteria,
 ) -> Bool {
   opaque
   left == left_by(dataset, rows)
@@ -90,7 +90,7 @@ proof fn one_more_row(
   left: [Int],
   dataset: Dataset,
   known: [List<Condition>],
-  criteria: Criteria,
+  criteria: CauseCriteria,
 ) {
   require rows.size > 0
 
@@ -121,7 +121,7 @@ proof fn last_row_completes_it(
   left: [Int],
   dataset: Dataset,
   known: [List<Condition>],
-  criteria: Criteria,
+  criteria: CauseCriteria,
 ) {
   require is_under_way(rows, left, dataset, known, criteria), breakdown.rows.size == rows.size + 1
   require every at, row in rows {

@@ -81,18 +81,18 @@ proof fn keeping_fewer_scores_less(
 pub proof fn qualifying_passes_checks(
   dataset: Dataset,
   description: [Condition],
-  options: Options,
+  criteria: Criteria,
 ) {
-  require best.qualifies(dataset, description, options)
-  claim passes_checks(dataset, description, options.min_size, options.direction)
+  require best.qualifies(dataset, description, criteria)
+  claim passes_checks(dataset, description, criteria.min_size, criteria.direction)
 
   spec whole = (1 << description.size) - 1
   only_whole_keeps_all(whole, description.size)
-  same_records_same_score(dataset, description, whole, description, options.direction)
+  same_records_same_score(dataset, description, whole, description, criteria.direction)
   prove every kept in 0..whole {
-    score_keeping(dataset, description, kept, options.direction)
-      < best.score_of(dataset, description, options.direction)
+    score_keeping(dataset, description, kept, criteria.direction)
+      < best.score_of(dataset, description, criteria.direction)
   } by {
-    keeping_fewer_scores_less(dataset, description, kept, options.direction)
+    keeping_fewer_scores_less(dataset, description, kept, criteria.direction)
   }
 }

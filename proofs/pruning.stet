@@ -180,7 +180,7 @@ proof fn Search.extending_narrows(
         and @is_within(rank, candidate.node)
         and @count(rank.description, true) <= @count(extended, true)
         and @count(rank.description, false) <= @count(extended, false)
-        and @count(extended, true) + @count(extended, false) >= @options.min_size
+        and @count(extended, true) + @count(extended, false) >= @criteria.min_size
     }
   } by {
     prove is_shorter(description, extended),
@@ -195,7 +195,7 @@ proof fn Search.bound_holds(self, rank: Rank, counts: Counts) {
   require @is_listable(rank)
   require @count(rank.description, true) <= counts.hits,
     @count(rank.description, false) <= counts.misses
-  claim @scoring.best_within(counts, @options.min_size) is some(bound) and rank.score <= bound
+  claim @scoring.best_within(counts, @criteria.min_size) is some(bound) and rank.score <= bound
 }
 
 // If a condition removes no hits, or no misses, from a description, it removes none from a longer
@@ -338,8 +338,8 @@ proof fn Search.beating_is_complete(self, rank: Rank, chosen: [Int], conditions:
 
 proof fn Search.listable_when_it_beats_shorter(self, description: [Int], sorted: [Int]) {
   require is_ascending(sorted), is_subset(sorted, description), is_subset(description, sorted)
-  require @is_description(description), 1 <= sorted.size <= @options.max_conditions
-  require @count(description, true) + @count(description, false) >= @options.min_size
+  require @is_description(description), 1 <= sorted.size <= @criteria.max_conditions
+  require @count(description, true) + @count(description, false) >= @criteria.min_size
   require @score_of(description) > 0, @has_rate_allowed(description)
 
   spec own = Rank { ..@rank_of(description), description: sorted }

@@ -188,7 +188,7 @@ proof fn Search.lists_share_enough(
   least: Least,
 ) {
   require @is_scope_of(scope, description), @is_cover_in(scope, cover, description)
-  require @is_cover_in(scope, added.cover, [added.condition]), least.size == @options.min_size
+  require @is_cover_in(scope, added.cover, [added.condition]), least.size == @criteria.min_size
   require cover.hits is :sparse(hits) and hits == group.hits
   require cover.misses is :sparse(misses) and misses == group.misses
   claim if @is_listable(rank)

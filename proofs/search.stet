@@ -50,7 +50,7 @@ spec fn Search.rank_of(self, description: [Int]) -> Rank {
 
 spec fn Search.has_rate_allowed(self, description: [Int]) -> Bool {
   hits = @count(description, true)
-  has_rate_within(hits, hits + @count(description, false), @options.limits)
+  has_rate_within(hits, hits + @count(description, false), @criteria.limits)
 }
 
 spec fn Search.is_cover_of(self, cover: Cover, description: [Int]) -> Bool {
@@ -120,8 +120,8 @@ spec fn Search.is_listable(self, rank: Rank) -> Bool {
   description = rank.description
   is_ascending(description)
     and @is_description(description)
-    and 1 <= description.size <= @options.max_conditions
-    and @count(description, true) + @count(description, false) >= @options.min_size
+    and 1 <= description.size <= @criteria.max_conditions
+    and @count(description, true) + @count(description, false) >= @criteria.min_size
     and @has_rate_allowed(description)
     and rank == @rank_of(description)
     and @beats_all_shorter(description)
@@ -133,7 +133,7 @@ spec fn Search.is_owed(self, rank: Rank, leaders: Leaders) -> Bool {
 }
 
 spec fn Search.are_sound(self, leaders: Leaders) -> Bool {
-  leaders.room == @options.top and every leader in leaders.list { @is_listable(leader.rank()) }
+  leaders.room == @top and every leader in leaders.list { @is_listable(leader.rank()) }
 }
 
 // Says whether a rank has no more records than a node, and scores more than its to_beat.
