@@ -38,10 +38,7 @@ fn count(dataset: Dataset, description: [Condition]) -> Counts {
   claim result.hits == dataset.count_fitting_hits(description)
   claim result.hits + result.misses == dataset.count_fitting(description)
 
-  members = dataset.filter(description) catch _ {
-    panic("the search only uses the dataset's conditions")
-  }
-
+  members = dataset.filter_found(description)
   hits = members.count_shared(dataset.hits)
   Counts { hits, misses: members.count() - hits }
 }

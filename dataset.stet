@@ -156,7 +156,7 @@ pub spec fn Dataset.count_fitting_hits(self, description: [Condition]) -> Int {
   range_list(0, @hits.total).count(record => @fits(record, description) and @hits.picks(record))
 }
 
-pub fn Dataset.select(self, condition: Condition) -> Selection {
+fn Dataset.select(self, condition: Condition) -> Selection {
   claim succeeds == @can_test(condition)
   claim if succeeds {
     result.total == @hits.total
@@ -175,14 +175,23 @@ pub fn Dataset.filter(self, description: [Condition]) -> Selection {
       and every record in 0..@hits.total { result.picks(record) == @fits(record, description) }
   }
 
-  var kept = Selection.of(@hits.total, _ => true)
-  for at, condition in description {
+  first = description.first() else return Selection.of(@hits.total, _ => true)
+  var kept = @select(first)
+  for at in 1..description.size {
     invariant every record in 0..@hits.total {
       kept.picks(record) == @fits(record, description[..at])
     }
 
-    kept = kept.intersection(@select(condition))
+    kept = kept.intersection(@select(description[at]))
   }
 
   kept
+}
+
+// Filters by a description that a search found, which only a bug could get refused.
+pub fn Dataset.filter_found(self, description: [Condition]) -> Selection {
+  claim result.total == @hits.total
+  claim every record in 0..@hits.total { result.picks(record) == @fits(record, description) }
+
+  @filter(description) catch _ { panic("the search only uses the dataset's conditions") }
 }

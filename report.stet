@@ -50,7 +50,7 @@ pub fn build(
     reject never called
   }
 
-  members = List.filled_by(descriptions.size, at => filter(dataset, descriptions[at]))
+  members = List.filled_by(descriptions.size, at => dataset.filter_found(descriptions[at]))
   var groups = List<Group>()
   for at, conditions in descriptions {
     invariant groups.size == at
@@ -69,12 +69,6 @@ pub fn build(
 }
 
 fn reject(why: Str) -> never { panic("{why}") }
-
-fn filter(dataset: Dataset, description: [Condition]) -> Selection {
-  claim selects(result, dataset, description)
-
-  dataset.filter(description) catch _ { panic("the search only uses the dataset's conditions") }
-}
 
 fn measure(
   dataset: Dataset,
@@ -121,7 +115,7 @@ fn score_of(dataset: Dataset, members: Selection, direction: Direction) -> i128 
 fn is_worth_its_length(dataset: Dataset, description: [Condition], direction: Direction) -> Bool {
   claim result == beats_shorter(dataset, description, direction)
 
-  parts = List.filled_by(description.size, at => select(dataset, description[at]))
+  parts = List.filled_by(description.size, at => dataset.filter_found(description[at..at + 1]))
   whole = (1 << description.size) - 1
   best = score_of_some(dataset, description, parts, whole, direction)
   for kept in 0..whole {
@@ -129,12 +123,6 @@ fn is_worth_its_length(dataset: Dataset, description: [Condition], direction: Di
   }
 
   true
-}
-
-fn select(dataset: Dataset, condition: Condition) -> Selection {
-  claim selects_one(result, dataset, condition)
-
-  dataset.select(condition) catch _ { panic("the search only uses the dataset's conditions") }
 }
 
 // Scores the description that has only the conditions whose bits are set in `kept`.
