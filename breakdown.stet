@@ -1,6 +1,6 @@
 // Shares the records out among separate causes, so that each record counts once.
 
-part breakdown_text, proofs/breakdown
+part printing/breakdown, proofs/breakdown
 
 import ./best_cause { has_cause, hits_among, is_next_cause, size_among }
 import ./cause
@@ -24,6 +24,11 @@ pub data Row {
   extra: F64?,
   // How far a found cause stood out among the records that were left. It's none for other rows.
   strength: F64?,
+}
+
+// The share of the row's records that are hits, or none if it took nothing.
+pub fn Row.rate(self) -> F64? {
+  if @size == 0 { none } else { F64(@hits) / F64(@size) }
 }
 
 pub data Breakdown {

@@ -65,6 +65,10 @@ pub Condition is Shown {
   }
 }
 
+pub fn describe(conditions: [Condition]) -> Text {
+  conditions.map(condition => condition.text()).join(" and ")
+}
+
 // Says whether a feature's name is clear without quotes.
 fn is_plain(name: Str) -> Bool {
   words = name.split(' ').list()

@@ -1,7 +1,7 @@
 // Turns descriptions into what the user is told. It takes nothing else from the search: it counts
 // the records again, and checks each rule, so that its claims hold whatever the search does.
 
-part report_text, proofs/report, proofs/checks
+part printing/report, proofs/report, proofs/checks
 
 import ./best
 import ./condition { Condition, includes }
@@ -20,6 +20,9 @@ pub data Group {
   // How many records this group shares with each group of the report, itself included.
   shared: List<Size>,
 }
+
+// The share of the group's records that are hits.
+pub fn Group.rate(self) -> F64 { F64(@hits) / F64(@size) }
 
 pub data Report {
   // These two are the counts of all the records.

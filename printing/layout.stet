@@ -1,21 +1,32 @@
-// The parts of a printed table that don't depend on what it lists.
+// How a report and a breakdown are both laid out: a heading with the totals, and then a table.
 
-import ./condition { Condition }
+import unicode { Align }
 
-pub const no_records = "There are no records."
+// The counts behind a printed rate.
+pub data Rate { hits: Size, size: Size }
 
-pub fn heading(size: Size, hits: Size, places: Int) -> Text {
+// Puts the heading above a body, which is told how many decimal places to give each of its rates.
+pub fn page(overall: Rate, rates: [Rate], body: fn(Int) -> Text) -> Text {
+  Rate { hits, size } = overall
+  if size == 0 { return "There are no records." }
+  var places = places_needed(hits, size)
+  for rate in rates { places = max(places, places_needed(rate.hits, rate.size)) }
+
   counts = "{size.with_noun("record", "records")}, {hits.with_noun("hit", "hits")}"
-  "{counts} ({percent(hits, size, places)})"
+  "{counts} ({percent(hits, size, places)})\n{body(places)}"
 }
 
-pub fn description(conditions: [Condition]) -> Text {
-  conditions.map(condition => condition.text()).join(" and ")
+pub data Column { title: Text, align: Align = :right }
+
+pub fn table_of(columns: [Column], rows: [List<Text>]) -> Text {
+  var cells: List<List<Text>> = [columns.map(column => column.title)]
+  cells.extend(rows)
+  unicode.format_table(cells, columns.map(column => column.align)).trim_end()
 }
 
 // Returns how many decimal places show two digits of a percentage's distance from 0% or 100%. It
 // works in whole numbers, since a float could put exactly 0.1% on the wrong side.
-pub fn places_needed(part: Size, whole: Size) -> Int {
+fn places_needed(part: Size, whole: Size) -> Int {
   // The last place is at most a tenth of the distance, and no fewer places would do.
   spec nearer = min(part, whole - part)
   claim result >= 1 and if nearer > 0 { nearer * 10.power(result + 1) >= whole }
