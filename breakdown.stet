@@ -4,7 +4,7 @@ part printing/breakdown, proofs/breakdown
 
 import ./best_cause { has_cause, hits_among, is_next_cause, size_among }
 import ./cause
-import ./condition { Condition, everything_else }
+import ./condition { Condition }
 import ./criteria { CauseCriteria }
 import ./dataset { Dataset, Problem }
 import ./selection { Selection }

@@ -1,7 +1,8 @@
 // The records' outcomes and features, and what it means to filter them by a description.
 
 import ./column { Column }
-import ./condition { Condition, Value, accepts, comes_before, includes, name_in_message }
+import ./condition { Condition, Value, accepts, comes_before, includes }
+import ./printing/names { feature_in_message }
 import ./selection { Selection }
 
 pub type Problem =
@@ -15,11 +16,11 @@ pub type Problem =
 pub Problem is Shown {
   fn text(self) -> Text {
     match self {
-      :duplicate_feature(name) => "there's already a feature named {name_in_message(name)}"
+      :duplicate_feature(name) => "there's already a feature named {feature_in_message(name)}"
       :not_a_number(name, record) =>
-        "{name_in_message(name)} is NaN in record {record}; give none for a missing value"
-      :cut_is_not_a_number(name) => "a cut for {name_in_message(name)} is NaN"
-      :unknown_feature(name) => "there's no feature named {name_in_message(name)}"
+        "{feature_in_message(name)} is NaN in record {record}; give none for a missing value"
+      :cut_is_not_a_number(name) => "a cut for {feature_in_message(name)} is NaN"
+      :unknown_feature(name) => "there's no feature named {feature_in_message(name)}"
       :wrong_kind_of_test(condition) => "{condition} is a test for another kind of feature"
       :empty_description(position) => "the known description at {position} has no conditions"
     }

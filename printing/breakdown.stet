@@ -3,6 +3,7 @@
 part of breakdown
 
 import ./layout { Column, Rate }
+import ./names { everything_else }
 
 const columns: List<Column> = [
   Column { title: "#" },
