@@ -5,7 +5,7 @@ part proofs/cover
 import ./column { Column }
 import ./condition { Condition, Test, accepts, includes }
 import ./dataset { Dataset }
-import ./members { Members, is_ascending, is_rare }
+import ./members { Members, is_ascending }
 import ./score { Counts }
 import ./selection { Selection }
 
@@ -38,14 +38,14 @@ pub spec fn Lists.are_out_of(self, overall: Counts) -> Bool {
   (every hit in @hits { hit < overall.hits }) and every miss in @misses { miss < overall.misses }
 }
 
-// Returns the records if they're stored as lists, as those of a rare category are.
+// Returns the records of a sparse cover.
 pub fn Cover.lists(self) -> Lists? {
   :sparse(hits) = @hits else return none
   :sparse(misses) = @misses else return none
   Lists { hits, misses }
 }
 
-pub fn Cover.is_rare(self) -> Bool { @hits is :sparse(_) and @misses is :sparse(_) }
+pub fn Cover.is_sparse(self) -> Bool { @hits is :sparse(_) and @misses is :sparse(_) }
 
 // The conditions that enough records meet, in the dataset's order, and the cover of each.
 pub data Index { overall: Counts, conditions: List<Condition>, covers: List<Cover> }
@@ -122,7 +122,13 @@ pub fn Index.of(dataset: Dataset, min_size: Size) -> Index {
   Index { overall: Counts { hits: hits.size, misses: misses.size }, conditions, covers }
 }
 
-// The hits and misses are both lists or both bits, since a search treats rare covers differently.
+// Below about this share of the records, it's faster to search a group by itself than to count all
+// the bits for each of its parts.
+fn is_rare(count: Size, total: Size) -> Bool { count <= total / 32 }
+
+// Only a category's rare value gets a sparse cover. With bits alone, a feature such as a customer's
+// id would take time and memory for every pair of a customer and a record. The hits and the misses
+// always have the same form, since a search goes by that to choose how to follow a branch.
 fn cover_of(test: Test, of_hits: Side, of_misses: Side) -> Cover {
   claim of_hits.is_picked_by(result.hits, test) and of_misses.is_picked_by(result.misses, test)
 

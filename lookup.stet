@@ -8,31 +8,31 @@ import ./overlaps { Overlaps, list_at, lists_shared }
 import ./score { Counts }
 import ./selection { Selection }
 
-// `common` has the positions of the covers that aren't rare, and the grids have their records.
+// `dense` has the positions of the covers that are dense, and the grids have their records.
 pub type Lookup {
   pub readonly covers: ProofOnly<List<Cover>>,
   pub readonly total: Counts,
-  common: List<Size>,
-  common_hits: Grid,
-  common_misses: Grid,
-  rare_hits: Overlaps,
-  rare_misses: Overlaps,
+  dense: List<Size>,
+  dense_hits: Grid,
+  dense_misses: Grid,
+  sparse_hits: Overlaps,
+  sparse_misses: Overlaps,
 }
-  claim is_ascending(@common) and every at in @common { at < @covers.size }
+  claim is_ascending(@dense) and every at in @dense { at < @covers.size }
   claim every at, cover in @covers {
-    (any position in @common { position == at }) == not cover.is_rare()
+    (any position in @dense { position == at }) == not cover.is_sparse()
   }
-  claim @common_hits.total == @total.hits and @common_misses.total == @total.misses
-  claim @rare_hits.total == @total.hits and @rare_misses.total == @total.misses
-  claim @common_hits.sets.size == @common.size and @common_misses.sets.size == @common.size
-  claim @rare_hits.sets.size == @covers.size and @rare_misses.sets.size == @covers.size
-  claim every at, position in @common {
-    are_bits_of(@common_hits.sets[at], @covers[position].hits, @total.hits)
-      and are_bits_of(@common_misses.sets[at], @covers[position].misses, @total.misses)
+  claim @dense_hits.total == @total.hits and @dense_misses.total == @total.misses
+  claim @sparse_hits.total == @total.hits and @sparse_misses.total == @total.misses
+  claim @dense_hits.sets.size == @dense.size and @dense_misses.sets.size == @dense.size
+  claim @sparse_hits.sets.size == @covers.size and @sparse_misses.sets.size == @covers.size
+  claim every at, position in @dense {
+    are_bits_of(@dense_hits.sets[at], @covers[position].hits, @total.hits)
+      and are_bits_of(@dense_misses.sets[at], @covers[position].misses, @total.misses)
   }
 
   claim every at, cover in @covers {
-    are_lists_of(@rare_hits.sets[at], @rare_misses.sets[at], cover)
+    are_lists_of(@sparse_hits.sets[at], @sparse_misses.sets[at], cover)
   }
 
 spec fn are_bits_of(bits: Selection, members: Members, total: Int) -> Bool {
@@ -57,60 +57,60 @@ pub fn Lookup.of(covers: [read Cover], total: Counts) -> Lookup {
   proved require every cover in covers { cover.is_out_of(total) }
   claim identical(result.covers, covers) and result.total == total
 
-  common = List.filled_by(covers.size, at => Size(at)).filter(at => not covers[at].is_rare())
+  dense = List.filled_by(covers.size, at => Size(at)).filter(at => not covers[at].is_sparse())
   Lookup {
     covers: proof_only(covers),
     total,
-    common_hits: Grid.of(common.map(at => covers[at].hits.bits(total.hits)), total.hits),
-    common_misses: Grid.of(common.map(at => covers[at].misses.bits(total.misses)), total.misses),
-    rare_hits: Overlaps.of(covers.map(cover => cover.lists()?.hits else []), total.hits),
-    rare_misses: Overlaps.of(covers.map(cover => cover.lists()?.misses else []), total.misses),
-    common,
+    dense_hits: Grid.of(dense.map(at => covers[at].hits.bits(total.hits)), total.hits),
+    dense_misses: Grid.of(dense.map(at => covers[at].misses.bits(total.misses)), total.misses),
+    sparse_hits: Overlaps.of(covers.map(cover => cover.lists()?.hits else []), total.hits),
+    sparse_misses: Overlaps.of(covers.map(cover => cover.lists()?.misses else []), total.misses),
+    dense,
   }
 }
 
-// Returns a part for each cover that isn't rare.
-pub fn Lookup.common_parts(self, group: Lists) -> List<Part> {
+// Returns a part for each cover that's dense.
+pub fn Lookup.dense_parts(self, group: Lists) -> List<Part> {
   proved require group.are_out_of(@total)
   claim result.all_distinct(part => part.position)
   claim every part in result {
-    @has_part(part, group) and not @covers[part.position].is_rare()
+    @has_part(part, group) and not @covers[part.position].is_sparse()
   }
 
   claim every at, cover in @covers {
-    if not cover.is_rare() { has_position(result, at) }
+    if not cover.is_sparse() { has_position(result, at) }
   }
 
-  (hits, misses) = (@common_hits.among(group.hits), @common_misses.among(group.misses))
-  List.filled_by(@common.size, at => {
+  (hits, misses) = (@dense_hits.among(group.hits), @dense_misses.among(group.misses))
+  List.filled_by(@dense.size, at => {
     Part {
-      position: @common[at],
+      position: @dense[at],
       cover: Cover { hits: :dense(hits[at]), misses: :dense(misses[at]) },
     }
   })
 }
 
-// Returns a part for each rare cover after `after` that has enough of the group's records, and at
+// Returns a part for each sparse cover after `after` that has enough of the group's records, and at
 // least one. They're in order, so that the records' order changes nothing.
-pub fn Lookup.rare_parts(edit self, group: Lists, after: Size, least: Least) -> List<Part> {
+pub fn Lookup.sparse_parts(edit self, group: Lists, after: Size, least: Least) -> List<Part> {
   proved require group.are_out_of(@total)
   claim identical(@covers, old @covers) and @total == old @total
   claim result.all_distinct(part => part.position)
   claim every part in result {
-    @has_part(part, group) and part.position > after and @covers[part.position].is_rare()
+    @has_part(part, group) and part.position > after and @covers[part.position].is_sparse()
   }
 
   claim every at, cover in @covers {
-    if at > after and cover.is_rare() and has_enough(cover, group, least) {
+    if at > after and cover.is_sparse() and has_enough(cover, group, least) {
       has_position(result, at)
     }
   }
 
-  hits = @rare_hits.sharing(group.hits, after)
+  hits = @sparse_hits.sharing(group.hits, after)
 
   // Hits are usually few, so this often saves most of the work.
   if least.hits > 0 and hits.all((_, shared) => shared.size < least.hits) { return [] }
-  misses = @rare_misses.sharing(group.misses, after)
+  misses = @sparse_misses.sharing(group.misses, after)
   positions = positions_with_enough(hits, misses, least)
   parts = positions.map(position => {
     (own_hits, own_misses) = (list_at(hits, position), list_at(misses, position))
@@ -121,7 +121,7 @@ pub fn Lookup.rare_parts(edit self, group: Lists, after: Size, least: Least) -> 
   })
 
   prove every at, cover in @covers {
-    if at > after and cover.is_rare() and has_enough(cover, group, least) { positions.has(at) }
+    if at > after and cover.is_sparse() and has_enough(cover, group, least) { positions.has(at) }
   } by {
     prove list_at(hits, at).size == group.hits.count(record => cover.hits.has(record))
     prove list_at(misses, at).size == group.misses.count(record => cover.misses.has(record))

@@ -1,6 +1,6 @@
-// A set of records that's stored as a list if it's small, and otherwise as bits. With bits
-// alone, a feature such as a customer's id would take time and memory for every pair of a customer
-// and a record.
+// A set of records, stored either as bits (dense) or as a list (sparse). Whoever makes a set
+// chooses its form, whatever its size, and an intersection is sparse if either side is. cover.stet
+// only chooses a list for a category's rare value.
 
 part proofs/members
 
@@ -29,10 +29,6 @@ pub spec fn is_ascending(list: [Int]) -> Bool {
     every i in 0..j { list[i] < list[j] }
   }
 }
-
-// Below about this share of the records, it's faster to search a group by itself than to count all
-// the bits for each of its parts.
-pub fn is_rare(count: Size, total: Size) -> Bool { count <= total / 32 }
 
 pub fn Members.count(self) -> Size {
   claim every total: Size {

@@ -35,7 +35,7 @@ type Progress { leaders: Leaders, scored: Size = 0 }
 data Node { counts: Counts, to_beat: i128 }
 
 // The records that a part of the search counts among. It starts with them all, and goes on with
-// just a rare branch's, which its covers then number by their positions in these lists.
+// just a sparse branch's, which its covers then number by their positions in these lists.
 data Scope { total: Counts, hits: ProofOnly<List<Int>>, misses: ProofOnly<List<Int>> }
 
 // A condition, its cover within the scope, and the node that adding it led to.
@@ -171,7 +171,7 @@ fn Search.refine(
 }
 
 // Tries the descriptions that add two or more of the branches to this one. Each is tried from just
-// one branch, which is its first rare one if it has any, and otherwise its first.
+// one branch, which is its first sparse one if it has any, and otherwise its first.
 fn Search.follow(
   self,
   description: [Size],
@@ -216,19 +216,19 @@ fn Search.follow(
     }
 
     if not @is_promising(branch.node, progress.leaders) { continue }
-    if not branch.cover.is_rare() {
-      @follow_common(description, cover, scope, branches, at, edit progress)
+    if not branch.cover.is_sparse() {
+      @follow_dense(description, cover, scope, branches, at, edit progress)
       continue
     }
 
     if lookup is none { lookup = Lookup.of(covers, scope.total) }
     edit made = lookup else panic("it was just made")
-    @follow_rare(description, cover, scope, branches, at, edit made, edit progress)
+    @follow_sparse(description, cover, scope, branches, at, edit made, edit progress)
   }
 }
 
-// Refines the branch at `at` by the later branches, but for the rare ones.
-fn Search.follow_common(
+// Refines the branch at `at` by the later branches, but for the sparse ones.
+fn Search.follow_dense(
   self,
   description: [Size],
   cover: Cover,
@@ -241,7 +241,7 @@ fn Search.follow_common(
   require description.size < @criteria.max_conditions
   proved require @are_sound(progress.leaders)
   proved require @can_follow(description, cover, scope, branches) and at < branches.size
-  proved require not branches[at].cover.is_rare()
+  proved require not branches[at].cover.is_sparse()
   claim @are_sound(progress.leaders)
   claim every rank: Rank {
     if @is_owed(rank, progress.leaders) {
@@ -254,16 +254,16 @@ fn Search.follow_common(
   narrower = cover.intersection(branch.cover)
   proof @narrow_in_scope(scope, cover, description, branch, narrower)
   proof @scope_holds_longer(scope, description, branch.condition)
-  partners = branches[at + 1..].filter(other => not other.cover.is_rare())
+  partners = branches[at + 1..].filter(other => not other.cover.is_sparse())
 
   // allow(deep-input): each level adds a condition, and the caller limits those.
   @refine(description + [branch.condition], branch.node, narrower, scope, partners, edit progress)
 }
 
-// Refines the rare branch at `at` by the later rare branches and by all the others, in a scope that
-// has only its records. From another branch, each of those descriptions would be far slower to
+// Refines the sparse branch at `at` by the later sparse branches and by all the others, in a scope
+// that has only its records. From another branch, each of those descriptions would be far slower to
 // count.
-fn Search.follow_rare(
+fn Search.follow_sparse(
   self,
   description: [Size],
   cover: Cover,
@@ -277,7 +277,7 @@ fn Search.follow_rare(
   require description.size < @criteria.max_conditions
   proved require @are_sound(progress.leaders)
   proved require @can_follow(description, cover, scope, branches) and at < branches.size
-  proved require branches[at].cover.is_rare() and is_lookup_of(lookup, branches, scope)
+  proved require branches[at].cover.is_sparse() and is_lookup_of(lookup, branches, scope)
   claim @are_sound(progress.leaders) and is_lookup_of(lookup, branches, scope)
   claim every rank: Rank {
     if @is_owed(rank, progress.leaders) {
@@ -302,7 +302,7 @@ fn Search.follow_rare(
   proof @inner_scope_holds_all(inner, scope, narrower, group, longer, everything)
 
   least = Least { size: @criteria.min_size, hits: @fewest_hits(branch.node, progress.leaders) }
-  parts = lookup.common_parts(group) + lookup.rare_parts(group, at, least)
+  parts = lookup.dense_parts(group) + lookup.sparse_parts(group, at, least)
   prove every part in parts {
     part.position < branches.size
       and part.position != at

@@ -1,5 +1,5 @@
-// Why counting among a rare branch's records gives the same counts, and why each description has a
-// branch to try it.
+// Why counting among a sparse branch's records gives the same counts, and why each description has
+// a branch to try it.
 
 part of search
 
@@ -225,7 +225,7 @@ proof fn Search.other_branches_are_candidates(
   }
 }
 
-// That's the first rare branch whose condition it has, or else the first of any kind.
+// That's the first sparse branch whose condition it has, or else the first of any kind.
 proof fn some_branch_leads(rank: Rank, description: [Int], branches: [Branch]) {
   require every branch in branches { not description.has(branch.condition) }
   claim if is_shorter(description, rank.description) and is_left_to(rank, description, branches) {
@@ -234,9 +234,9 @@ proof fn some_branch_leads(rank: Rank, description: [Int], branches: [Branch]) {
 
   if is_shorter(description, rank.description) and is_left_to(rank, description, branches) {
     spec first = branches.find_where(branch => rank.description.has(branch.condition))
-    spec first_rare = branches.find_where(
-      branch => rank.description.has(branch.condition) and branch.cover.is_rare()
+    spec first_sparse = branches.find_where(
+      branch => rank.description.has(branch.condition) and branch.cover.is_sparse()
     )
-    if (first_rare else first) is some(at) { prove is_led_by(rank, description, branches, at) }
+    if (first_sparse else first) is some(at) { prove is_led_by(rank, description, branches, at) }
   }
 }

@@ -214,13 +214,13 @@ spec fn is_lookup_of(lookup: Lookup, branches: [Branch], scope: Scope) -> Bool {
     and every at, branch in branches { identical(lookup.covers[at], branch.cover) }
 }
 
-// Says whether the branch at `at` is the one to try its condition together with another's. Rare
+// Says whether the branch at `at` is the one to try its condition together with another's. Sparse
 // branches come before the others for this.
 spec fn goes_before(branches: [Branch], at: Int, other: Int) -> Bool {
   require 0 <= at < branches.size, 0 <= other < branches.size
 
-  is_rare = branches[at].cover.is_rare()
-  if is_rare == branches[other].cover.is_rare() { at < other } else { is_rare }
+  is_sparse = branches[at].cover.is_sparse()
+  if is_sparse == branches[other].cover.is_sparse() { at < other } else { is_sparse }
 }
 
 // Says whether a rank is for the branch at `at` to try.
