@@ -32,17 +32,18 @@ pub fn Cover.count_shared(self, other: Cover) -> Counts {
   Counts { hits: @hits.count_shared(other.hits), misses: @misses.count_shared(other.misses) }
 }
 
-pub data Lists { hits: [Size], misses: [Size] }
+// A group's hits and misses, each listed by its number.
+pub data RecordLists { hits: [Size], misses: [Size] }
 
-pub spec fn Lists.are_out_of(self, overall: Counts) -> Bool {
+pub spec fn RecordLists.are_out_of(self, overall: Counts) -> Bool {
   (every hit in @hits { hit < overall.hits }) and every miss in @misses { miss < overall.misses }
 }
 
 // Returns the records of a sparse cover.
-pub fn Cover.lists(self) -> Lists? {
+pub fn Cover.lists(self) -> RecordLists? {
   :sparse(hits) = @hits else return none
   :sparse(misses) = @misses else return none
-  Lists { hits, misses }
+  RecordLists { hits, misses }
 }
 
 pub fn Cover.is_sparse(self) -> Bool { @hits is :sparse(_) and @misses is :sparse(_) }

@@ -1,5 +1,6 @@
 // Some large sets, stored record by record. Finding which of them have a few scattered records then
-// takes one read of memory for every 64 sets, and not one for each.
+// takes one read of memory for every 64 sets, and not one for each. lookup.stet keeps the dense
+// covers here.
 
 import ./selection { Selection, has_bit, with_bit }
 

@@ -6,13 +6,13 @@ part proofs/search, proofs/pruning, proofs/scopes, proofs/answer
 import ./best
 import ./condition { Condition, includes }
 import ./cover {
-  Cover, Index, Lists, count_by_position, count_on_side, is_worth_trying, records_with,
+  Cover, Index, RecordLists, count_by_position, count_on_side, is_worth_trying, records_with,
   sides_add_up, stands_for,
 }
 import ./criteria { Criteria }
 import ./dataset { Dataset }
 import ./leaders { Leader, Leaders, Rank, outranks }
-import ./lookup { Least, Lookup, has_enough, has_position, is_cut_from }
+import ./lookup { Lookup, MinCounts, has_enough, has_position, is_cut_from }
 import ./members { Members, either_list_counts, is_ascending, list_counts_as_set }
 import ./rate_limits { has_rate_within }
 import ./score { Counts, Scoring, exact_score }
@@ -301,14 +301,18 @@ fn Search.follow_sparse(
   everything = Cover.everything(inner.total)
   proof @inner_scope_holds_all(inner, scope, narrower, group, longer, everything)
 
-  least = Least { size: @criteria.min_size, hits: @fewest_hits(branch.node, progress.leaders) }
-  parts = lookup.dense_parts(group) + lookup.sparse_parts(group, at, least)
-  prove every part in parts {
-    part.position < branches.size
-      and part.position != at
-      and @is_cover_in(inner, part.cover, [branches[part.position].condition])
+  minimum = MinCounts {
+    size: @criteria.min_size,
+    hits: @fewest_hits(branch.node, progress.leaders),
+  }
+
+  locals = lookup.dense_within(group) + lookup.sparse_within(group, at, minimum)
+  prove every local in locals {
+    local.position < branches.size
+      and local.position != at
+      and @is_cover_in(inner, local.cover, [branches[local.position].condition])
   } by {
-    @part_is_cover(inner, scope, group, branches[part.position], part.cover)
+    @local_is_cover(inner, scope, group, branches[local.position], local.cover)
   }
 
   prove every rank: Rank {
@@ -317,15 +321,15 @@ fn Search.follow_sparse(
           and is_led_by(rank, description, branches, at)
           and rank.description.has(added.condition)
           and goes_before(branches, at, other) {
-        has_position(parts, other)
+        has_position(locals, other)
       }
     }
   } by {
     @longer_is_within(rank, branch.node, longer)
-    @lists_share_enough(rank, longer, scope, narrower, group, added, least)
+    @lists_share_enough(rank, longer, scope, narrower, group, added, minimum)
   }
 
-  partners = parts.map(part => Branch { ..branches[part.position], cover: part.cover })
+  partners = locals.map(local => Branch { ..branches[local.position], cover: local.cover })
 
   // allow(deep-input): each level adds a condition, and the caller limits those.
   @refine(description + [branch.condition], branch.node, everything, inner, partners, edit progress)

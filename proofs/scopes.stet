@@ -121,7 +121,7 @@ spec fn Search.is_narrowed(
   inner: Scope,
   scope: Scope,
   cover: Cover,
-  group: Lists,
+  group: RecordLists,
   description: [Int],
 ) -> Bool {
   @is_scope_of(scope, description)
@@ -145,7 +145,7 @@ proof fn Search.inner_scope_holds_all(
   inner: Scope,
   scope: Scope,
   cover: Cover,
-  group: Lists,
+  group: RecordLists,
   description: [Int],
   everything: Cover,
 ) {
@@ -160,20 +160,20 @@ proof fn Search.inner_scope_holds_all(
   }
 }
 
-proof fn Search.part_is_cover(
+proof fn Search.local_is_cover(
   self,
   inner: Scope,
   scope: Scope,
-  group: Lists,
+  group: RecordLists,
   whole: Branch,
-  part: Cover,
+  local: Cover,
 ) {
   require are_taken_from(inner.hits, scope.hits, group.hits)
   require are_taken_from(inner.misses, scope.misses, group.misses)
   require @is_cover_in(scope, whole.cover, [whole.condition])
-  require is_cut_from(part.hits, whole.cover.hits, group.hits)
-  require is_cut_from(part.misses, whole.cover.misses, group.misses)
-  claim @is_cover_in(inner, part, [whole.condition])
+  require is_cut_from(local.hits, whole.cover.hits, group.hits)
+  require is_cut_from(local.misses, whole.cover.misses, group.misses)
+  claim @is_cover_in(inner, local, [whole.condition])
 }
 
 // A condition that shares too few records with a description can't be listed together with it.
@@ -183,18 +183,18 @@ proof fn Search.lists_share_enough(
   description: [Int],
   scope: Scope,
   cover: Cover,
-  group: Lists,
+  group: RecordLists,
   added: Branch,
-  least: Least,
+  minimum: MinCounts,
 ) {
   require @is_scope_of(scope, description), @is_cover_in(scope, cover, description)
-  require @is_cover_in(scope, added.cover, [added.condition]), least.size == @criteria.min_size
+  require @is_cover_in(scope, added.cover, [added.condition]), minimum.size == @criteria.min_size
   require cover.hits is :sparse(hits) and hits == group.hits
   require cover.misses is :sparse(misses) and misses == group.misses
   claim if @is_listable(rank)
       and is_subset(description + [added.condition], rank.description)
-      and @count(rank.description, true) >= least.hits {
-    has_enough(added.cover, group, least)
+      and @count(rank.description, true) >= minimum.hits {
+    has_enough(added.cover, group, minimum)
   }
 
   @count_in_scope(scope, cover, description, added)

@@ -1,11 +1,12 @@
-// Finds the records that a group shares with each of many small sets, by looking up the group's
-// records. Comparing it with each set would take time for every pair of ids, though few pairs meet.
+// Many small sets, with a list for each record of the sets that have it. What a group shares with
+// each set is then found by looking up the group's records. Comparing it with each set would take
+// time for every pair of ids, though few pairs meet. lookup.stet keeps the sparse covers here.
 
 import ./members { is_ascending }
 
 // `sets_of` lists the sets that have each record. It's large, and may never be needed, so it's
 // empty until it is. `found` is scratch space, with a list for each set.
-pub type Overlaps {
+pub type InvertedIndex {
   pub readonly sets: List<[Size]>,
   pub readonly total: Size,
   sets_of: List<List<Size>>,
@@ -39,7 +40,7 @@ spec fn lists_the_nonempty(met: [Int], found: [List<Size>]) -> Bool {
     and every set, list in found { met.has(set) == (list.size > 0) }
 }
 
-pub fn Overlaps.of(take sets: List<[Size]>, total: Size) -> Overlaps {
+pub fn InvertedIndex.of(take sets: List<[Size]>, total: Size) -> InvertedIndex {
   proved require every set in sets {
     is_ascending(set) and every record in set { record < total }
   }
@@ -47,11 +48,11 @@ pub fn Overlaps.of(take sets: List<[Size]>, total: Size) -> Overlaps {
   claim identical(result.sets, old sets) and result.total == total
 
   found = List.filled(sets.size, List<Size>())
-  Overlaps { sets, total, sets_of: [], found }
+  InvertedIndex { sets, total, sets_of: [], found }
 }
 
 // For each set after `after` that has any of these records, returns their positions.
-pub fn Overlaps.sharing(edit self, records: [Size], after: Size) -> Map<Size, List<Size>> {
+pub fn InvertedIndex.sharing(edit self, records: [Size], after: Size) -> Map<Size, List<Size>> {
   proved require every record in records { record < @total }
   claim identical(@sets, old @sets) and @total == old @total
   claim every set, _ in result { after < set < @sets.size and not @sets[set].is_empty() }
