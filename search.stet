@@ -38,6 +38,9 @@ data Node { counts: Counts, to_beat: i128 }
 // just a sparse branch's, which its covers then number by their positions in these lists.
 data Scope { total: Counts, hits: ProofOnly<List<Int>>, misses: ProofOnly<List<Int>> }
 
+// A description that's being refined by adding conditions to it. Its cover is within the scope.
+data Prefix { description: List<Size>, node: Node, scope: Scope, cover: Cover }
+
 // A condition, its cover within the scope, and the node that adding it led to.
 data Branch { condition: Size, cover: read Cover, node: Node }
 
@@ -54,42 +57,37 @@ pub fn run(dataset: Dataset, criteria: Criteria, top: Size) -> Found {
   }
 
   var progress = Progress { leaders: Leaders.new(top) }
-  root = Node { counts: index.overall, to_beat: 0 }
   scope = Scope {
     total: index.overall,
     hits: proof_only(search.records(true)),
     misses: proof_only(search.records(false)),
   }
 
+  node = Node { counts: index.overall, to_beat: 0 }
   candidates = List.filled_by(index.covers.size, condition => {
-    Branch { condition, cover: index.covers[condition], node: root }
+    Branch { condition, cover: index.covers[condition], node }
   })
 
-  proof search.starts_at_root(root, scope, candidates)
-  search.refine([], root, search.everything, scope, candidates, edit progress)
+  proof search.starts_at_root(node, scope, candidates)
+  root = Prefix { description: [], node, scope, cover: search.everything }
+  search.refine(root, candidates, edit progress)
   descriptions =
     progress.leaders.list.map(leader => leader.description.map(at => index.conditions[at]))
   proof search.leaders_are_best(index, dataset, progress.leaders, descriptions)
   Found { descriptions, scored: progress.scored }
 }
 
-// Tries the descriptions that add some of the candidates to this one. A candidate's node is a
-// sibling of this one: it has the candidate's condition in place of this description's last.
-fn Search.refine(
-  self,
-  description: [Size],
-  node: Node,
-  cover: Cover,
-  scope: Scope,
-  candidates: [Branch],
-  edit progress: Progress,
-) {
-  decreases (@criteria.max_conditions - description.size, 2)
-  proved require @is_description(description)
-  proved require @is_node_of(node, description)
-  proved require @is_scope_of(scope, description) and @is_cover_in(scope, cover, description)
+// Tries the descriptions that add some of the candidates to a prefix. A candidate's node is a
+// sibling of the prefix's: it has the candidate's condition in place of the prefix's last.
+fn Search.refine(self, prefix: Prefix, candidates: [Branch], edit progress: Progress) {
+  decreases (@criteria.max_conditions - prefix.description.size, 1)
+  spec description = prefix.description
+  proved require @is_prefix(prefix)
   proved require candidates.all_distinct(candidate => candidate.condition)
-  proved require every candidate in candidates { @is_candidate(candidate, description, scope) }
+  proved require every candidate in candidates {
+    @is_candidate(candidate, description, prefix.scope)
+  }
+
   proved require @are_sound(progress.leaders)
   claim @are_sound(progress.leaders)
 
@@ -106,12 +104,12 @@ fn Search.refine(
     shorter_is_smaller(description, rank.description)
   }
 
-  if description.size >= @criteria.max_conditions { return }
+  if prefix.description.size >= @criteria.max_conditions { return }
   var branches = List<Branch>()
   for done, candidate in candidates {
     invariant branches.all_distinct(branch => branch.condition)
     invariant every branch in branches {
-      @is_branch(branch, description, scope) and adds(candidates[..done], branch.condition)
+      @is_branch(branch, description, prefix.scope) and adds(candidates[..done], branch.condition)
     }
 
     invariant every rank: Rank {
@@ -125,9 +123,7 @@ fn Search.refine(
       }
     }
 
-    if @try_adding(description, node, cover, scope, candidate, edit progress) is some(branch) {
-      branches.push(branch)
-    }
+    if @try_adding(prefix, candidate, edit progress) is some(branch) { branches.push(branch) }
   }
 
   // Whatever is still owed adds at least two conditions, and each of them has a branch.
@@ -141,7 +137,7 @@ fn Search.refine(
     }
   }
 
-  if description.size + 1 == @criteria.max_conditions { return }
+  if prefix.description.size + 1 == @criteria.max_conditions { return }
 
   prove every rank: Rank {
     every branch in branches {
@@ -162,7 +158,7 @@ fn Search.refine(
   }
 
   branches.sort_by(branch => -@scoring.score(branch.node.counts))
-  @follow(description, cover, scope, branches, edit progress)
+  @follow(prefix, branches, edit progress)
   prove every rank: Rank {
     if @is_owed(rank, progress.leaders) { not is_under(rank, description, candidates) }
   } by {
@@ -170,20 +166,14 @@ fn Search.refine(
   }
 }
 
-// Tries the descriptions that add two or more of the branches to this one. Each is tried from just
+// Tries the descriptions that add two or more of the branches to a prefix. Each is tried from just
 // one branch, which is its first sparse one if it has any, and otherwise its first.
-fn Search.follow(
-  self,
-  description: [Size],
-  cover: Cover,
-  scope: Scope,
-  branches: [Branch],
-  edit progress: Progress,
-) {
-  decreases (@criteria.max_conditions - description.size, 1)
-  require description.size < @criteria.max_conditions
+fn Search.follow(self, prefix: Prefix, branches: [Branch], edit progress: Progress) {
+  decreases (@criteria.max_conditions - prefix.description.size, 0)
+  require prefix.description.size < @criteria.max_conditions
+  spec description = prefix.description
   proved require @are_sound(progress.leaders)
-  proved require @can_follow(description, cover, scope, branches)
+  proved require @is_prefix(prefix) and @are_branches(branches, description, prefix.scope)
   claim @are_sound(progress.leaders)
   claim every rank: Rank {
     if @is_owed(rank, progress.leaders) {
@@ -193,13 +183,14 @@ fn Search.follow(
   }
 
   covers = branches.map(branch => branch.cover)
-  prove every at, own in covers { own.is_out_of(scope.total) } by {
-    @count_in_scope(scope, cover, description, branches[at])
+  prove every at, own in covers { own.is_out_of(prefix.scope.total) } by {
+    @count_in_scope(prefix, branches[at])
   }
 
-  var lookup: Lookup? = none
+  // A lookup is slow to make, so it waits for the first sparse branch that's still promising.
+  var saved_lookup: Lookup? = none
   for at, branch in branches {
-    invariant if lookup is some(made) { is_lookup_of(made, branches, scope) }
+    invariant if saved_lookup is some(saved) { is_lookup_of(saved, branches, prefix.scope) }
     invariant every rank: Rank {
       if @is_owed(rank, progress.leaders) {
         @is_owed(rank, old progress.leaders)
@@ -216,144 +207,127 @@ fn Search.follow(
     }
 
     if not @is_promising(branch.node, progress.leaders) { continue }
-    if not branch.cover.is_sparse() {
-      @follow_dense(description, cover, scope, branches, at, edit progress)
-      continue
+    longer = @extend(prefix, branch)
+    proof @other_branches_are_candidates(description, prefix.scope, branches, at)
+    if branch.cover.is_sparse() {
+      var lookup = saved_lookup.take() else Lookup.of(covers, prefix.scope.total)
+      @refine_sparse(longer, branches, at, edit lookup, edit progress)
+      saved_lookup = lookup
+    } else {
+      @refine_dense(longer, branches, at, edit progress)
     }
-
-    if lookup is none { lookup = Lookup.of(covers, scope.total) }
-    edit made = lookup else panic("it was just made")
-    @follow_sparse(description, cover, scope, branches, at, edit made, edit progress)
   }
 }
 
-// Refines the branch at `at` by the later branches, but for the sparse ones.
-fn Search.follow_dense(
+// Adds a branch's condition to a prefix, within the same scope.
+fn Search.extend(self, prefix: Prefix, branch: Branch) -> Prefix {
+  proved require @is_prefix(prefix) and @is_branch(branch, prefix.description, prefix.scope)
+  claim @is_prefix(result) and identical(result.scope, prefix.scope)
+  claim identical(result.description, prefix.description + [branch.condition])
+
+  cover = prefix.cover.intersection(branch.cover)
+  proof @narrow_in_scope(prefix, branch, cover)
+  proof @scope_holds_longer(prefix.scope, prefix.description, branch.condition)
+  description = prefix.description + [branch.condition]
+  Prefix { description, node: branch.node, scope: prefix.scope, cover }
+}
+
+// Refines a prefix that ends with the dense branch at `at`, by the later dense branches.
+fn Search.refine_dense(
   self,
-  description: [Size],
-  cover: Cover,
-  scope: Scope,
+  prefix: Prefix,
   branches: [Branch],
   at: Size,
   edit progress: Progress,
 ) {
-  decreases (@criteria.max_conditions - description.size, 0)
-  require description.size < @criteria.max_conditions
-  proved require @are_sound(progress.leaders)
-  proved require @can_follow(description, cover, scope, branches) and at < branches.size
+  decreases (@criteria.max_conditions - prefix.description.size, 2)
+  proved require @can_refine(prefix, branches, at) and @are_sound(progress.leaders)
   proved require not branches[at].cover.is_sparse()
-  claim @are_sound(progress.leaders)
-  claim every rank: Rank {
-    if @is_owed(rank, progress.leaders) {
-      @is_owed(rank, old progress.leaders) and not is_led_by(rank, description, branches, at)
-    }
-  }
+  claim @has_tried(prefix, branches, at, old progress.leaders, progress.leaders)
 
-  branch = branches[at]
-  spec longer = description + [branch.condition]
-  narrower = cover.intersection(branch.cover)
-  proof @narrow_in_scope(scope, cover, description, branch, narrower)
-  proof @scope_holds_longer(scope, description, branch.condition)
-  partners = branches[at + 1..].filter(other => not other.cover.is_sparse())
+  candidates = branches[at + 1..].filter(other => not other.cover.is_sparse())
 
   // allow(deep-input): each level adds a condition, and the caller limits those.
-  @refine(description + [branch.condition], branch.node, narrower, scope, partners, edit progress)
+  @refine(prefix, candidates, edit progress)
 }
 
-// Refines the sparse branch at `at` by the later sparse branches and by all the others, in a scope
-// that has only its records. From another branch, each of those descriptions would be far slower to
-// count.
-fn Search.follow_sparse(
+// Refines a prefix that ends with the sparse branch at `at`, by the later sparse branches and by
+// all the dense ones, in a scope that has only its records. From another branch, each of those
+// descriptions would be far slower to count.
+fn Search.refine_sparse(
   self,
-  description: [Size],
-  cover: Cover,
-  scope: Scope,
+  prefix: Prefix,
   branches: [Branch],
   at: Size,
   edit lookup: Lookup,
   edit progress: Progress,
 ) {
-  decreases (@criteria.max_conditions - description.size, 0)
-  require description.size < @criteria.max_conditions
-  proved require @are_sound(progress.leaders)
-  proved require @can_follow(description, cover, scope, branches) and at < branches.size
-  proved require branches[at].cover.is_sparse() and is_lookup_of(lookup, branches, scope)
-  claim @are_sound(progress.leaders) and is_lookup_of(lookup, branches, scope)
-  claim every rank: Rank {
-    if @is_owed(rank, progress.leaders) {
-      @is_owed(rank, old progress.leaders) and not is_led_by(rank, description, branches, at)
-    }
-  }
+  decreases (@criteria.max_conditions - prefix.description.size, 2)
+  proved require @can_refine(prefix, branches, at) and @are_sound(progress.leaders)
+  proved require branches[at].cover.is_sparse() and is_lookup_of(lookup, branches, prefix.scope)
+  claim @has_tried(prefix, branches, at, old progress.leaders, progress.leaders)
+  claim is_lookup_of(lookup, branches, prefix.scope)
 
-  branch = branches[at]
-  spec longer = description + [branch.condition]
-  narrower = cover.intersection(branch.cover)
-  proof @narrow_in_scope(scope, cover, description, branch, narrower)
-  proof @scope_holds_longer(scope, description, branch.condition)
-  proof @other_branches_are_candidates(description, scope, branches, at)
-  group = narrower.lists() else panic("a part of a list is a list")
-  inner = Scope {
-    total: Counts { hits: group.hits.size, misses: group.misses.size },
-    hits: proof_only(group.hits.map(hit => scope.hits[hit])),
-    misses: proof_only(group.misses.map(miss => scope.misses[miss])),
-  }
-
-  everything = Cover.everything(inner.total)
-  proof @inner_scope_holds_all(inner, scope, narrower, group, longer, everything)
-
-  minimum = MinCounts {
-    size: @criteria.min_size,
-    hits: @fewest_hits(branch.node, progress.leaders),
-  }
-
+  group = prefix.cover.lists() else panic("an intersection with a sparse cover is sparse")
+  inner = @in_own_scope(prefix, group)
+  hits = @fewest_hits(prefix.node, progress.leaders)
+  minimum = MinCounts { size: @criteria.min_size, hits }
   locals = lookup.dense_within(group) + lookup.sparse_within(group, at, minimum)
   prove every local in locals {
     local.position < branches.size
       and local.position != at
-      and @is_cover_in(inner, local.cover, [branches[local.position].condition])
+      and @is_cover_in(inner.scope, local.cover, [branches[local.position].condition])
   } by {
-    @local_is_cover(inner, scope, group, branches[local.position], local.cover)
+    @local_is_cover(inner.scope, prefix.scope, group, branches[local.position], local.cover)
   }
 
   prove every rank: Rank {
     every other, added in branches {
       if @is_owed(rank, progress.leaders)
-          and is_led_by(rank, description, branches, at)
+          and adds_later_branches(rank, prefix.description, branches, at)
           and rank.description.has(added.condition)
           and goes_before(branches, at, other) {
         has_position(locals, other)
       }
     }
   } by {
-    @longer_is_within(rank, branch.node, longer)
-    @lists_share_enough(rank, longer, scope, narrower, group, added, minimum)
+    @longer_is_within(rank, prefix.node, prefix.description)
+    @lists_share_enough(rank, prefix, group, added, minimum)
   }
 
-  partners = locals.map(local => Branch { ..branches[local.position], cover: local.cover })
+  candidates = locals.map(local => Branch { ..branches[local.position], cover: local.cover })
 
   // allow(deep-input): each level adds a condition, and the caller limits those.
-  @refine(description + [branch.condition], branch.node, everything, inner, partners, edit progress)
+  @refine(inner, candidates, edit progress)
 }
 
-// Offers the longer description to the leaders. Returns none if nothing that has all its conditions
-// is worth trying.
-fn Search.try_adding(
-  self,
-  description: [Size],
-  node: Node,
-  cover: Cover,
-  scope: Scope,
-  candidate: Branch,
-  edit progress: Progress,
-) -> Branch? {
-  proved require @is_description(description) and description.size < @criteria.max_conditions
-  proved require @is_node_of(node, description)
-  proved require @is_scope_of(scope, description) and @is_cover_in(scope, cover, description)
-  proved require @is_candidate(candidate, description, scope)
+// Returns the same prefix in a scope of just its own records, which `group` lists.
+fn Search.in_own_scope(self, prefix: Prefix, group: RecordLists) -> Prefix {
+  proved require @is_prefix(prefix) and lists_cover(group, prefix.cover)
+  claim @is_prefix(result) and identical(result.description, prefix.description)
+  claim group.are_out_of(prefix.scope.total) and is_narrowed(result.scope, prefix.scope, group)
+
+  scope = Scope {
+    total: Counts { hits: group.hits.size, misses: group.misses.size },
+    hits: proof_only(group.hits.map(hit => prefix.scope.hits[hit])),
+    misses: proof_only(group.misses.map(miss => prefix.scope.misses[miss])),
+  }
+
+  cover = Cover.everything(scope.total)
+  proof @inner_scope_holds_all(scope, prefix, group, cover)
+  Prefix { description: prefix.description, node: prefix.node, scope, cover }
+}
+
+// Adds a candidate to a prefix, and offers that description to the leaders. Returns none if nothing
+// that has all its conditions is worth trying.
+fn Search.try_adding(self, prefix: Prefix, candidate: Branch, edit progress: Progress) -> Branch? {
+  spec description = prefix.description
+  proved require @is_prefix(prefix) and description.size < @criteria.max_conditions
+  proved require @is_candidate(candidate, description, prefix.scope)
   proved require @are_sound(progress.leaders)
   claim @are_sound(progress.leaders)
   claim if result is some(branch) {
-    branch.condition == candidate.condition and @is_branch(branch, description, scope)
+    branch.condition == candidate.condition and @is_branch(branch, description, prefix.scope)
   }
 
   claim every rank: Rank {
@@ -368,31 +342,31 @@ fn Search.try_adding(
   }
 
   sibling = candidate.node
-  to_beat = max(node.to_beat, sibling.to_beat)
+  to_beat = max(prefix.node.to_beat, sibling.to_beat)
   added = candidate.cover
 
   spec extended = description + [candidate.condition]
-  proof @count_in_scope(scope, cover, description, candidate)
-  proof @extending_narrows(description, node, candidate, scope)
+  proof @count_in_scope(prefix, candidate)
+  proof @extending_narrows(prefix, candidate)
 
   // Counting is the slow part, so each count starts as an upper limit, and the bound is tried
   // before either is made exact.
   var counts = Counts {
-    hits: min(node.counts.hits, sibling.counts.hits),
-    misses: min(node.counts.misses, sibling.counts.misses),
+    hits: min(prefix.node.counts.hits, sibling.counts.hits),
+    misses: min(prefix.node.counts.misses, sibling.counts.misses),
   }
 
   if not @is_promising(Node { counts, to_beat }, progress.leaders) { return none }
-  counts.hits = cover.hits.count_shared(added.hits)
+  counts.hits = prefix.cover.hits.count_shared(added.hits)
   if not @is_promising(Node { counts, to_beat }, progress.leaders) { return none }
-  counts.misses = cover.misses.count_shared(added.misses)
+  counts.misses = prefix.cover.misses.count_shared(added.misses)
 
   progress.scored += 1
   if counts.size() < @criteria.min_size { return none }
   proof @useless_is_never_listed(
-    description, candidate.condition, node.counts, sibling.counts, counts,
+    description, candidate.condition, prefix.node.counts, sibling.counts, counts,
   )
-  if @is_useless(node.counts, counts) or @is_useless(sibling.counts, counts) { return none }
+  if @is_useless(prefix.node.counts, counts) or @is_useless(sibling.counts, counts) { return none }
 
   score = @scoring.score(counts)
   prove score == @score_of(extended)
@@ -402,9 +376,9 @@ fn Search.try_adding(
   if score > to_beat
       and progress.leaders.could_admit(score)
       and @criteria.limits.allow(counts.hits, counts.size()) {
-    longer = (description + [candidate.condition]).sorted()
+    longer = (prefix.description + [candidate.condition]).sorted()
     proof @listable_when_it_beats_shorter(extended, longer)
-    if @beats_shorter(score, @everything, longer, description.size, proof_only([])) {
+    if @beats_shorter(score, @everything, longer, prefix.description.size, proof_only([])) {
       leader = Leader { score, size: counts.size(), description: longer }
       prove @is_listable(leader.rank())
       progress.leaders.offer(leader)

@@ -160,16 +160,11 @@ proof fn Search.longer_is_within(self, rank: Rank, node: Node, description: [Int
 }
 
 // What's known of a description and of its sibling limits all that has the conditions of both.
-proof fn Search.extending_narrows(
-  self,
-  description: [Int],
-  node: Node,
-  candidate: Branch,
-  scope: Scope,
-) {
-  require @is_description(description),
-    @is_node_of(node, description),
-    @is_candidate(candidate, description, scope)
+proof fn Search.extending_narrows(self, prefix: Prefix, candidate: Branch) {
+  spec description = prefix.description
+  spec node = prefix.node
+
+  require @is_prefix(prefix), @is_candidate(candidate, description, prefix.scope)
 
   spec extended = description + [candidate.condition]
   claim @are_counts_of(node.counts, description) and node.to_beat >= 0

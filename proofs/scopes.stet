@@ -25,15 +25,14 @@ proof fn Search.side_counts(
   )
 }
 
-proof fn Search.count_in_scope(
-  self,
-  scope: Scope,
-  cover: Cover,
-  description: [Int],
-  added: Branch,
-) {
-  require @is_scope_of(scope, description), @is_cover_in(scope, cover, description)
+proof fn Search.count_in_scope(self, prefix: Prefix, added: Branch) {
+  spec scope = prefix.scope
+  spec cover = prefix.cover
+  spec description = prefix.description
+
+  require @is_prefix(prefix)
   require @is_cover_in(scope, added.cover, [added.condition])
+
   claim cover.is_out_of(scope.total) and added.cover.is_out_of(scope.total)
   claim @count(description + [added.condition], true)
     == range_list(0, scope.total.hits).count(at => cover.hits.has(at) and added.cover.hits.has(at))
@@ -49,15 +48,12 @@ proof fn Search.scope_holds_longer(self, scope: Scope, description: [Int], condi
   claim @is_scope_of(scope, description + [condition])
 }
 
-proof fn Search.narrow_in_scope(
-  self,
-  scope: Scope,
-  cover: Cover,
-  description: [Int],
-  added: Branch,
-  narrower: Cover,
-) {
-  require @is_scope_of(scope, description), @is_cover_in(scope, cover, description)
+proof fn Search.narrow_in_scope(self, prefix: Prefix, added: Branch, narrower: Cover) {
+  spec scope = prefix.scope
+  spec cover = prefix.cover
+  spec description = prefix.description
+
+  require @is_prefix(prefix)
   require @is_cover_in(scope, added.cover, [added.condition]), narrower.is_out_of(scope.total)
   require every at in 0..scope.total.hits {
     narrower.hits.has(at) == (cover.hits.has(at) and added.cover.hits.has(at))
@@ -115,20 +111,14 @@ proof fn Search.list_holds_all(
   }
 }
 
-// Says whether `inner` has just the records of a description, which `group` lists within `scope`.
-spec fn Search.is_narrowed(
-  self,
-  inner: Scope,
-  scope: Scope,
-  cover: Cover,
-  group: RecordLists,
-  description: [Int],
-) -> Bool {
-  @is_scope_of(scope, description)
-    and @is_cover_in(scope, cover, description)
-    and (cover.hits is :sparse(hits) and hits == group.hits)
+spec fn lists_cover(group: RecordLists, cover: Cover) -> Bool {
+  (cover.hits is :sparse(hits) and hits == group.hits)
     and (cover.misses is :sparse(misses) and misses == group.misses)
-    and inner.total.hits == group.hits.size
+}
+
+// Says whether `inner` has just the records that `group` lists within `scope`.
+spec fn is_narrowed(inner: Scope, scope: Scope, group: RecordLists) -> Bool {
+  inner.total.hits == group.hits.size
     and inner.total.misses == group.misses.size
     and are_taken_from(inner.hits, scope.hits, group.hits)
     and are_taken_from(inner.misses, scope.misses, group.misses)
@@ -143,15 +133,19 @@ spec fn are_taken_from(inner: [Int], outer: [Int], positions: [Int]) -> Bool {
 proof fn Search.inner_scope_holds_all(
   self,
   inner: Scope,
-  scope: Scope,
-  cover: Cover,
+  prefix: Prefix,
   group: RecordLists,
-  description: [Int],
   everything: Cover,
 ) {
-  require @is_narrowed(inner, scope, cover, group, description), everything.is_out_of(inner.total)
+  spec scope = prefix.scope
+  spec cover = prefix.cover
+  spec description = prefix.description
+
+  require @is_prefix(prefix), lists_cover(group, cover)
+  require is_narrowed(inner, scope, group), everything.is_out_of(inner.total)
   require every at in 0..inner.total.hits { everything.hits.has(at) }
   require every at in 0..inner.total.misses { everything.misses.has(at) }
+
   claim @is_scope_of(inner, description) and @is_cover_in(inner, everything, description)
 
   if cover.hits is :sparse(hits) and cover.misses is :sparse(misses) {
@@ -168,8 +162,7 @@ proof fn Search.local_is_cover(
   whole: Branch,
   local: Cover,
 ) {
-  require are_taken_from(inner.hits, scope.hits, group.hits)
-  require are_taken_from(inner.misses, scope.misses, group.misses)
+  require is_narrowed(inner, scope, group)
   require @is_cover_in(scope, whole.cover, [whole.condition])
   require is_cut_from(local.hits, whole.cover.hits, group.hits)
   require is_cut_from(local.misses, whole.cover.misses, group.misses)
@@ -180,24 +173,26 @@ proof fn Search.local_is_cover(
 proof fn Search.lists_share_enough(
   self,
   rank: Rank,
-  description: [Int],
-  scope: Scope,
-  cover: Cover,
+  prefix: Prefix,
   group: RecordLists,
   added: Branch,
   minimum: MinCounts,
 ) {
-  require @is_scope_of(scope, description), @is_cover_in(scope, cover, description)
+  spec scope = prefix.scope
+  spec cover = prefix.cover
+  spec description = prefix.description
+
+  require @is_prefix(prefix)
   require @is_cover_in(scope, added.cover, [added.condition]), minimum.size == @criteria.min_size
-  require cover.hits is :sparse(hits) and hits == group.hits
-  require cover.misses is :sparse(misses) and misses == group.misses
+  require lists_cover(group, cover)
+
   claim if @is_listable(rank)
       and is_subset(description + [added.condition], rank.description)
       and @count(rank.description, true) >= minimum.hits {
     has_enough(added.cover, group, minimum)
   }
 
-  @count_in_scope(scope, cover, description, added)
+  @count_in_scope(prefix, added)
   either_list_counts(cover.hits, added.cover.hits, scope.total.hits)
   either_list_counts(cover.misses, added.cover.misses, scope.total.misses)
   @counts_fall(description + [added.condition], rank.description)

@@ -152,6 +152,13 @@ spec fn Search.is_node_of(self, node: Node, description: [Int]) -> Bool {
   }
 }
 
+spec fn Search.is_prefix(self, prefix: Prefix) -> Bool {
+  @is_description(prefix.description)
+    and @is_node_of(prefix.node, prefix.description)
+    and @is_scope_of(prefix.scope, prefix.description)
+    and @is_cover_in(prefix.scope, prefix.cover, prefix.description)
+}
+
 // The empty description has no last condition to replace, so it's its own sibling.
 spec fn sibling_of(description: [Int], condition: Int) -> [Int] {
   if description.is_empty() { [] } else { description[..description.size - 1] + [condition] }
@@ -195,17 +202,14 @@ spec fn Search.are_branches(self, branches: [Branch], description: [Int], scope:
     and every branch in branches { @is_branch(branch, description, scope) }
 }
 
-spec fn Search.can_follow(
-  self,
-  description: [Int],
-  cover: Cover,
-  scope: Scope,
-  branches: [Branch],
-) -> Bool {
-  @is_description(description)
-    and @is_scope_of(scope, description)
-    and @is_cover_in(scope, cover, description)
-    and @are_branches(branches, description, scope)
+// Says whether every branch but the one at `at` could be added to a prefix.
+spec fn Search.can_refine(self, prefix: Prefix, branches: [Branch], at: Int) -> Bool {
+  0 <= at < branches.size
+    and @is_prefix(prefix)
+    and branches.all_distinct(branch => branch.condition)
+    and every other, branch in branches {
+      if other != at { @is_candidate(branch, prefix.description, prefix.scope) }
+    }
 }
 
 spec fn is_lookup_of(lookup: Lookup, branches: [Branch], scope: Scope) -> Bool {
@@ -223,14 +227,38 @@ spec fn goes_before(branches: [Branch], at: Int, other: Int) -> Bool {
   if is_sparse == branches[other].cover.is_sparse() { at < other } else { is_sparse }
 }
 
+// Says whether a rank goes beyond a description only by branches that the one at `at` goes before.
+spec fn adds_later_branches(rank: Rank, description: [Int], branches: [Branch], at: Int) -> Bool {
+  require 0 <= at < branches.size
+
+  is_shorter(description, rank.description) and every condition in rank.description {
+    description.has(condition) or any other, branch in branches {
+      branch.condition == condition and goes_before(branches, at, other)
+    }
+  }
+}
+
 // Says whether a rank is for the branch at `at` to try.
 spec fn is_led_by(rank: Rank, description: [Int], branches: [Branch], at: Int) -> Bool {
   require 0 <= at < branches.size
 
-  longer = description + [branches[at].condition]
-  is_shorter(longer, rank.description) and every condition in rank.description {
-    longer.has(condition) or any other, branch in branches {
-      branch.condition == condition and goes_before(branches, at, other)
+  adds_later_branches(rank, description + [branches[at].condition], branches, at)
+}
+
+// Says whether the branch at `at`, with which a prefix ends, has left nothing of its share owed.
+spec fn Search.has_tried(
+  self,
+  prefix: Prefix,
+  branches: [Branch],
+  at: Int,
+  before: Leaders,
+  after: Leaders,
+) -> Bool {
+  require 0 <= at < branches.size
+
+  @are_sound(after) and every rank: Rank {
+    if @is_owed(rank, after) {
+      @is_owed(rank, before) and not adds_later_branches(rank, prefix.description, branches, at)
     }
   }
 }
