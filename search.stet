@@ -1,5 +1,26 @@
-// Searches combinations of conditions, depth first, for the best descriptions. It skips a branch
-// when the best that any part of its group could score wouldn't get that part listed.
+// Searches combinations of conditions, depth first, for the best descriptions.
+//
+// 1. `run` indexes the conditions. Each gets a cover, which is the set of records that meet it
+//    (cover.stet). Most covers are dense, with a bit for every record. That of a category's rare
+//    value is sparse, and just lists its records.
+// 2. `refine` takes a prefix, which is empty at first, and tries adding each candidate condition.
+//    `try_adding` counts that description, and offers it to the leaders (leaders.stet). The
+//    candidate becomes a branch, unless no part of its group could be listed.
+// 3. `follow` extends the prefix by each branch, best first, and refines that in turn, with other
+//    branches as its candidates. It skips a branch when the best that any part of its group could
+//    score wouldn't get that part listed (score.stet).
+//
+// A dense branch is refined among the same records as its prefix was. For a sparse branch, nearly
+// all of those bits would be wasted, so `refine_sparse` gives it a scope of just its own records,
+// and cuts the other branches' covers down to them. From there on, counting only takes time for
+// that small group.
+//
+// lookup.stet does the cutting, for all the sparse branches of one prefix. It keeps the dense
+// covers in a grid (grid.stet), which gives a record's bits for 64 covers in one read. It keeps the
+// sparse ones in an inverted index (inverted_index.stet), which leads straight to the few that have
+// any of the group's records.
+//
+// best.stet says what the answer has to be, and the parts in proofs/ show that this gives it.
 
 part proofs/search, proofs/pruning, proofs/scopes, proofs/answer
 
