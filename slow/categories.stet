@@ -1,5 +1,6 @@
 // Times a search with and without unrelated categories of a few hundred values.
-// To run it: stet build slow/categories.stet && tmp/categories
+// It takes too long for the gate, so run it by hand:
+// stet build slow/categories.stet && tmp/categories
 import /timing/draw { Record, timed }
 
 fn compare(all: [Record], further: Size, inside: Int, outside: Int) {

@@ -1,5 +1,6 @@
 // Times limits that few groups reach, on a million records with three categories of 200 values.
-// To run it: stet build slow/limits.stet && tmp/limits
+// It takes too long for the gate, so run it by hand:
+// stet build slow/limits.stet && tmp/limits
 import subgroups { Direction, RateLimits }
 import /timing/draw { timed }
 

@@ -1,6 +1,6 @@
 // Draws studies with further categories, and limits on the rate, and times their searches. Neither
-// should make a search much slower, however many values the categories have. Pass a number to draw
-// that many.
+// should make a search much slower, however many values the categories have. test/speed.sh builds
+// and runs it. To try more draws than that does, pass it their number.
 import random
 import subgroups { Direction, RateLimits }
 import ./draw { timed }
