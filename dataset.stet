@@ -178,13 +178,7 @@ pub fn Dataset.filter(self, description: [Condition]) -> Selection {
 
   first = description.first() else return Selection.of(@hits.total, _ => true)
   var kept = @select(first)
-  for at in 1..description.size {
-    invariant every record in 0..@hits.total {
-      kept.picks(record) == @fits(record, description[..at])
-    }
-
-    kept = kept.intersection(@select(description[at]))
-  }
+  for at in 1..description.size { kept = kept.intersection(@select(description[at])) }
 
   kept
 }

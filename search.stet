@@ -229,7 +229,6 @@ fn Search.follow(self, prefix: Prefix, branches: [Branch], edit progress: Progre
 
     if not @is_promising(branch.node, progress.leaders) { continue }
     longer = @extend(prefix, branch)
-    proof @other_branches_are_candidates(description, prefix.scope, branches, at)
     if branch.cover.is_sparse() {
       var lookup = saved_lookup.take() else Lookup.of(covers, prefix.scope.total)
       @refine_sparse(longer, branches, at, edit lookup, edit progress)
@@ -247,7 +246,6 @@ fn Search.extend(self, prefix: Prefix, branch: Branch) -> Prefix {
   claim identical(result.description, prefix.description + [branch.condition])
 
   cover = prefix.cover.intersection(branch.cover)
-  proof @narrow_in_scope(prefix, branch, cover)
   proof @scope_holds_longer(prefix.scope, prefix.description, branch.condition)
   description = prefix.description + [branch.condition]
   Prefix { description, node: branch.node, scope: prefix.scope, cover }
@@ -298,8 +296,6 @@ fn Search.refine_sparse(
     local.position < branches.size
       and local.position != at
       and @is_cover_in(inner.scope, local.cover, [branches[local.position].condition])
-  } by {
-    @local_is_cover(inner.scope, prefix.scope, group, branches[local.position], local.cover)
   }
 
   prove every rank: Rank {

@@ -7,7 +7,6 @@ proof fn scores_above_nothing(dataset: Dataset, description: [Condition], criter
   claim score_of(dataset, description, criteria.direction) > 0
   claim 0 < dataset.count_fitting(description) < dataset.hits.total
 
-  unfold beats_all_shorter(dataset, description, criteria.direction)
   spec empty = Description { conditions: [] }
   spec records = range_list(0, dataset.hits.total)
   prove is_made_from_fewer(empty.conditions, description)

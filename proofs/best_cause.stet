@@ -147,11 +147,6 @@ pub proof fn first_is_next_cause(
       better_is_stronger(dataset, left, listed[0], other.conditions, criteria)
     }
   }
-
-  if is_found {
-    spec first = Description { conditions: listed[0] }
-    qualifying_is_kept(remainder, dataset, left, first.conditions, criteria.group)
-  }
 }
 
 // What a breakdown's claims need of a cause.

@@ -48,24 +48,6 @@ proof fn Search.scope_holds_longer(self, scope: Scope, description: [Int], condi
   claim @is_scope_of(scope, description + [condition])
 }
 
-proof fn Search.narrow_in_scope(self, prefix: Prefix, added: Branch, narrower: Cover) {
-  spec scope = prefix.scope
-  spec cover = prefix.cover
-  spec description = prefix.description
-
-  require @is_prefix(prefix)
-  require @is_cover_in(scope, added.cover, [added.condition]), narrower.is_out_of(scope.total)
-  require every at in 0..scope.total.hits {
-    narrower.hits.has(at) == (cover.hits.has(at) and added.cover.hits.has(at))
-  }
-
-  require every at in 0..scope.total.misses {
-    narrower.misses.has(at) == (cover.misses.has(at) and added.cover.misses.has(at))
-  }
-
-  claim @is_cover_in(scope, narrower, description + [added.condition])
-}
-
 proof fn Search.list_counts_longer(
   self,
   records: [Int],
@@ -154,21 +136,6 @@ proof fn Search.inner_scope_holds_all(
   }
 }
 
-proof fn Search.local_is_cover(
-  self,
-  inner: Scope,
-  scope: Scope,
-  group: RecordLists,
-  whole: Branch,
-  local: Cover,
-) {
-  require is_narrowed(inner, scope, group)
-  require @is_cover_in(scope, whole.cover, [whole.condition])
-  require is_cut_from(local.hits, whole.cover.hits, group.hits)
-  require is_cut_from(local.misses, whole.cover.misses, group.misses)
-  claim @is_cover_in(inner, local, [whole.condition])
-}
-
 // A condition that shares too few records with a description can't be listed together with it.
 proof fn Search.lists_share_enough(
   self,
@@ -201,23 +168,6 @@ proof fn Search.lists_share_enough(
   @empty_scores_nothing()
   @listable_beats(rank, [])
   unfold @is_listable(rank)
-}
-
-proof fn Search.other_branches_are_candidates(
-  self,
-  description: [Int],
-  scope: Scope,
-  branches: [Branch],
-  at: Int,
-) {
-  require @is_description(description), 0 <= at < branches.size
-  require @are_branches(branches, description, scope)
-
-  spec longer = description + [branches[at].condition]
-  claim @is_description(longer)
-  claim every other, branch in branches {
-    if other != at { @is_candidate(branch, longer, scope) }
-  }
 }
 
 // That's the first sparse branch whose condition it has, or else the first of any kind.
